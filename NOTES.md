@@ -1,0 +1,23 @@
+# Notes
+
+## Open questions about the spec
+- **What are proportions of?** The spec doesn't say. Here a researcher names groups by any mix of
+  field, language, reuse terms and years, and gives each a share. Groups may not overlap.
+- **Should another group take the places that one can't fill?** Here they stay empty, and the
+  shortage is explained, since borrowing would skew the sample.
+- **Do reuse terms restrict downloads?** Here they're a label to select by, which is shown with each
+  file. Any member may download any article that hasn't been withdrawn, and anyone may join.
+- **Can a sample be split more than once?** Here it can't, since two splits would put one file in
+  different portions.
+- **Does an enlargement draw on articles that were uploaded later?** Here it does, unless the
+  researcher asks for an earlier edition of the corpus.
+
+## Rules that must always hold
+1. An enlarged sample contains the smaller one, in the same order. What I cited never changes.
+2. The same file is never in my sample twice, or in two portions, and never moves to another portion.
+3. A withdrawn article stays in my sample as a named gap. Nothing takes its place, and its file is
+   no longer given out.
+4. The same request on the same edition of the corpus draws the same files in the same order.
+5. Each group gets its share of the places, to within one, and no journal goes over the cap.
+6. A place is left empty only if no article could fill it, and I'm told why.
+7. Only curators change the corpus, and only I enlarge or split my sample.
