@@ -1,0 +1,44 @@
+// What the corpus knows about one article.
+import unicode
+import server/attachments
+
+// A name that a person types, such as a field or a journal.
+pub type Label = Text
+  where is_one_line(it) and it.char_count() <= 200, "must be one line of 1 to 200 characters"
+
+pub type Title = Text
+  where is_one_line(it) and it.char_count() <= 1_000, "must be one line of 1 to 1,000 characters"
+
+pub type Year = Int where 1 <= it <= 9_999
+
+// The ending of a file's name, such as "pdf". It goes in URLs and in names on researchers' disks.
+pub type Extension = Text
+  where 1 <= it.size <= 10 and it.bytes.all(b => b is 'a'..='z' | '0'..='9'),
+    "must be 1 to 10 lower-case letters or digits"
+
+fn is_one_line(text: Str) -> Bool {
+  not unicode.trim(text).is_empty() and not text.bytes.any(b => b < ' ' or b == 0x7f)
+}
+
+// Labels are compared in this form, so that "Biology " and "biology" are one field, and a journal
+// can't get past its cap by another spelling.
+pub fn label_key(label: Str) -> Text { unicode.name_key(label) }
+
+// What researchers select by. The texts are from `label_key`.
+pub data Facets { field: Text, year: Year, language: Text, terms: Text }
+
+// This never changes once it's saved, since samples were drawn by it. `journal_key` is saved too,
+// so that a later version of Unicode can't change a draw.
+pub data Description {
+  title: Text,
+  journal: Text,
+  journal_key: Text,
+  facets: Facets,
+  extension: Text,
+  sha256: Text,
+  bytes: Int,
+}
+
+pub type Status = available(attachments.File)
+
+pub data Article { description: Description, status: Status }

@@ -1,0 +1,59 @@
+import tasks
+import server/scenarios { anonymous, kill, start }
+import ./scene { admin, sign_up, with_server }
+
+with scenarios
+
+const abc_sha256 = "ba7816bf8f01cfea414140de5dae2223b00361a396177a9cb410ff61f20015ad"
+
+test "a curator uploads an article, and nobody else can" {
+  with_server(() => {
+    expect scene.upload(anonymous(), "abc").status() == 401
+    expect scene.upload(sign_up("ann"), "abc").status() == 403
+
+    saved = scene.upload(admin(), "abc", field: " Marine BIOLOGY")
+    expect saved.status() == 201 and saved.int_at("id") == 1
+    expect saved.text_at("sha256") == abc_sha256 and saved.int_at("bytes") == 3
+    expect saved.text_at("field") == "marine biology" and saved.text_at("journal") == "Cell"
+  })
+}
+
+test "the same file is refused under another description, even after a crash" {
+  with_server(() => {
+    keeper = admin()
+    expect scene.upload(keeper, "abc").status() == 201
+    kill()
+    start([])
+
+    again = scene.upload(keeper, "abc", field: "history", journal: "Past")
+    expect again.status() == 409 and again.text_at("message") == "article 1 already has this file"
+  })
+}
+
+test "when one file is uploaded three times at once, it's saved once" {
+  with_server(() => {
+    keeper = admin()
+    statuses =
+      simulate(only: [], () => tasks.map_index(3, _ => scene.upload(keeper, "abc").status()))
+    expect statuses.sorted() == [201, 409, 409]
+  })
+}
+
+test "an empty file or a bad description is refused" {
+  with_server(() => {
+    keeper = admin()
+    good = "/articles?title=T&journal=J&field=F&year=2020&language=en&terms=cc0&extension=xml"
+    expect keeper.call_with_bytes("POST", good, "").text_at("error") == "empty_file"
+    for (part, bad) in [
+      ("2020", "0"),
+      ("=J", "=%20"),
+      ("=T", "=a%0Ab"),
+      ("xml", "../x"),
+      ("&terms=cc0", ""),
+    ] {
+      expect keeper.call_with_bytes("POST", good.replace(part, bad), "abc").status() == 400
+    }
+
+    expect keeper.call_with_bytes("POST", good, "abc").status() == 201
+  })
+}

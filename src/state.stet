@@ -1,0 +1,44 @@
+// The stored data, and the rules that every change to it has to pass.
+import server/saved_state { Tx }
+import server/store
+import ./access
+import ./article { Article }
+
+pub data ArticleIndexes { available_file: store.Index<Text> }
+
+pub ArticleIndexes is store.Indexes<Int, Article> {
+  fn add_keys(edit self, _id: Int, article: Article) {
+    @available_file.add_unique(article.description.sha256)
+  }
+}
+
+// Each change to the corpus makes a new edition of it. An article's id is the number of the edition
+// that added it.
+pub type State {
+  pub edition: Int = 0,
+  pub articles: store.Table<Int, Article, store.InMemory, ArticleIndexes> = store.Table(),
+}
+
+pub State is store.Tables
+
+pub const database = saved_state.Database<State>.new()
+
+pub State is saved_state.Stored {
+  keeps_members = true
+  keeps_files = true
+
+  fn rules(before: State, after: State, edit tx: Tx) {
+    // A new table won't compile until it's listed here.
+    State { edition, articles } = after
+
+    by_curator = articles.all_changes(before.articles, (_, _, _) => tx.role >= access.curator_role)
+    tx.guard_rule("only curators change the corpus", by_curator)
+
+    keeps_history = edition >= before.edition
+      and articles.all_changes(before.articles, (id, old_article, _) => {
+        old_article is none and before.edition < id <= edition
+      })
+
+    tx.guard_rule("an earlier edition of the corpus never changes", keeps_history)
+  }
+}
