@@ -42,3 +42,5 @@ pub data Description {
 pub type Status = available(attachments.File)
 
 pub data Article { description: Description, status: Status }
+
+pub fn Article.file_name(self, id: Int) -> Text { "{id}.{@description.extension}" }

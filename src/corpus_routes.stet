@@ -2,7 +2,7 @@
 import error
 import json { Json }
 import server/attachments
-import server/http { Created, Reply, Request, Staff }
+import server/http { Created, Reply, Request, SignedIn, Staff }
 import server/rules
 import server/verbs { Verbs }
 import ./article { Article, Description, Extension, Facets, Label, Title, Year, label_key }
@@ -13,6 +13,9 @@ const max_file_bytes = 100 << 20
 pub fn add_routes(edit router: http.Router<Text>) {
   uploads = http.Options { max_body: max_file_bytes, stream_body: true, time_limit: 1h }
   router.with(uploads, group => group.write_stream("POST /articles", upload))
+  router.read("GET /articles", list)
+  router.read("GET /articles/:id", show)
+  router.stream("GET /files/:name", download)
 }
 
 pub data ArticleView is Json {
@@ -25,12 +28,24 @@ pub data ArticleView is Json {
   terms: Text,
   sha256: Text,
   bytes: Int,
+  file: Text,
 }
 
 pub fn article_view(id: Int, article: Article) -> ArticleView {
   Description { title, journal, facets, sha256, bytes, .. } = article.description
   Facets { field, year, language, terms } = facets
-  ArticleView { id, title, journal, field, year, language, terms, sha256, bytes }
+  ArticleView {
+    id,
+    title,
+    journal,
+    field,
+    year,
+    language,
+    terms,
+    sha256,
+    bytes,
+    file: article.file_name(id),
+  }
 }
 
 data NewArticle is http.Query {
@@ -81,5 +96,39 @@ fn upload(curator: Staff<Text>, edit out: http.Stream, request: Request, new: Ne
       state.articles.insert(state.edition, article)
       Created(article_view(state.edition, article)).respond()
     },
+  )
+}
+
+pub type PageSize = Int where 1 <= it <= 1_000
+
+data Paging is http.Query { from: Text = "", limit: PageSize = 100 }
+data ArticlePage is Json { articles: List<ArticleView>, next: Text? }
+
+fn list(_: SignedIn<Text>, request: Request, paging: Paging) -> ArticlePage {
+  database.read(request, state => {
+    page = state.articles.all()
+      .page(paging.from, paging.limit, (id, article) => article_view(id, article))
+    ArticlePage { articles: page.items, next: page.next }
+  })
+}
+
+fn show(_: SignedIn<Text>, id: Int) -> ArticleView {
+  article_view(id, error.found(database.state().articles.get(id)))
+}
+
+// Files go by name, and not by id, so that a client saves each under the name in its URL.
+fn download(_: SignedIn<Text>, edit out: http.Stream, request: Request, name: Str) {
+  id = error.found(name.cut('.').0.to_int())
+  article = error.found(database.state().articles.get(id))
+  if name != article.file_name(id) { fail error.not_found() }
+
+  :available(file) = article.status
+  attachments.send(
+    request,
+    database.upload_folder(),
+    file,
+    "application/octet-stream",
+    name,
+    edit out,
   )
 }

@@ -57,3 +57,20 @@ test "an empty file or a bad description is refused" {
     expect keeper.call_with_bytes("POST", good, "abc").status() == 201
   })
 }
+
+test "a member lists the articles and downloads their exact bytes" {
+  with_server(() => {
+    (keeper, ann) = (admin(), sign_up("ann"))
+    for contents in ["abc", "déjà vu", "third"] { _ = scene.upload(keeper, contents) }
+
+    first = ann.get("/articles?limit=2")
+    expect first.int_at("articles.size") == 2 and first.text_at("articles.1.file") == "2.pdf"
+    rest = ann.get("/articles?from={first.text_at("next").percent_encode()}")
+    expect rest.int_at("articles.size") == 1 and rest.text_at("articles.0.title") == "third"
+
+    expect ann.get("/articles/1").text_at("sha256") == abc_sha256
+    expect ann.get("/files/2.pdf").body == "déjà vu"
+    expect ann.get(each("/articles/4", "/files/4.pdf", "/files/2.xml", "/files/x")).status() == 404
+    expect anonymous().get("/files/2.pdf").status() == 401
+  })
+}
