@@ -21,3 +21,10 @@
 5. Each group gets its share of the places, to within one, and no journal goes over the cap.
 6. A place is left empty only if no article could fill it, and I'm told why.
 7. Only curators change the corpus, and only I enlarge or split my sample.
+
+## Other rules
+- A file that an available article has can't be uploaded again. Once that article is withdrawn it
+  can, as a new article, which is how a wrong description is corrected.
+- A withdrawal is final, and deletes the file. Withdrawing again keeps the first reason.
+- Fields, languages, terms and journals are compared without regard to case or to spaces at either
+  end. Other variants, such as "en" and "english", are different.

@@ -6,7 +6,7 @@ import server/attachments
 pub type Label = Text
   where is_one_line(it) and it.char_count() <= 200, "must be one line of 1 to 200 characters"
 
-pub type Title = Text
+pub type Line = Text
   where is_one_line(it) and it.char_count() <= 1_000, "must be one line of 1 to 1,000 characters"
 
 pub type Year = Int where 1 <= it <= 9_999
@@ -39,7 +39,11 @@ pub data Description {
   bytes: Int,
 }
 
-pub type Status = available(attachments.File)
+// `edition` is the first edition of the corpus that lacks the article.
+pub data Withdrawal { edition: Int, at: Moment, reason: Text }
+
+// The store deletes a file once no row holds it, so a withdrawn article's file can't be sent.
+pub type Status = available(attachments.File) | withdrawn(Withdrawal)
 
 pub data Article { description: Description, status: Status }
 

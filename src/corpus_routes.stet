@@ -2,10 +2,12 @@
 import error
 import json { Json }
 import server/attachments
-import server/http { Created, Reply, Request, SignedIn, Staff }
+import server/http { Created, Reply, Request, Response, SignedIn, Staff }
 import server/rules
 import server/verbs { Verbs }
-import ./article { Article, Description, Extension, Facets, Label, Title, Year, label_key }
+import ./article {
+  Article, Description, Extension, Facets, Label, Line, Withdrawal, Year, label_key,
+}
 import ./state { database }
 
 const max_file_bytes = 100 << 20
@@ -13,11 +15,13 @@ const max_file_bytes = 100 << 20
 pub fn add_routes(edit router: http.Router<Text>) {
   uploads = http.Options { max_body: max_file_bytes, stream_body: true, time_limit: 1h }
   router.with(uploads, group => group.write_stream("POST /articles", upload))
+  router.write("POST /articles/:id/withdraw", withdraw)
   router.read("GET /articles", list)
   router.read("GET /articles/:id", show)
   router.stream("GET /files/:name", download)
 }
 
+// It has either a `file` to download, or `withdrawn`.
 pub data ArticleView is Json {
   id: Int,
   title: Text,
@@ -28,28 +32,25 @@ pub data ArticleView is Json {
   terms: Text,
   sha256: Text,
   bytes: Int,
-  file: Text,
+  file: Text?,
+  withdrawn: WithdrawalView?,
 }
+
+pub data WithdrawalView { at: Moment, reason: Text }
 
 pub fn article_view(id: Int, article: Article) -> ArticleView {
   Description { title, journal, facets, sha256, bytes, .. } = article.description
   Facets { field, year, language, terms } = facets
-  ArticleView {
-    id,
-    title,
-    journal,
-    field,
-    year,
-    language,
-    terms,
-    sha256,
-    bytes,
-    file: article.file_name(id),
+  (file, withdrawn): (Text?, WithdrawalView?) = match article.status {
+    :available(_) => (article.file_name(id), none)
+    :withdrawn(Withdrawal { at, reason, .. }) => (none, WithdrawalView { at, reason })
   }
+
+  ArticleView { id, title, journal, field, year, language, terms, sha256, bytes, file, withdrawn }
 }
 
 data NewArticle is http.Query {
-  title: Title,
+  title: Line,
   journal: Label,
   field: Label,
   year: Year,
@@ -99,6 +100,24 @@ fn upload(curator: Staff<Text>, edit out: http.Stream, request: Request, new: Ne
   )
 }
 
+data Notice is Json { reason: Line }
+
+// Withdrawing an article again changes nothing.
+fn withdraw(curator: Staff<Text>, request: Request, id: Int, notice: Notice) -> Response {
+  database.write(request, curator, (state, tx) => {
+    tx.allow_when_full()
+    var article = error.found(state.articles.get(id))
+    if article.status is :available(_) {
+      state.edition += 1
+      article.status =
+        :withdrawn(Withdrawal { edition: state.edition, at: tx.now, reason: notice.reason })
+      state.articles.put(id, article)
+    }
+
+    http.json_of(200, article_view(id, article))
+  })
+}
+
 pub type PageSize = Int where 1 <= it <= 1_000
 
 data Paging is http.Query { from: Text = "", limit: PageSize = 100 }
@@ -122,7 +141,8 @@ fn download(_: SignedIn<Text>, edit out: http.Stream, request: Request, name: St
   article = error.found(database.state().articles.get(id))
   if name != article.file_name(id) { fail error.not_found() }
 
-  :available(file) = article.status
+  :available(file) =
+    article.status else fail error.new(410, "article {id} was withdrawn", code: "withdrawn")
   attachments.send(
     request,
     database.upload_folder(),

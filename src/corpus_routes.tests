@@ -1,5 +1,5 @@
 import tasks
-import server/scenarios { anonymous, kill, start }
+import server/scenarios { anonymous, becomes_true, count_files_containing, kill, start }
 import ./scene { admin, sign_up, with_server }
 
 with scenarios
@@ -72,5 +72,34 @@ test "a member lists the articles and downloads their exact bytes" {
     expect ann.get("/files/2.pdf").body == "déjà vu"
     expect ann.get(each("/articles/4", "/files/4.pdf", "/files/2.xml", "/files/x")).status() == 404
     expect anonymous().get("/files/2.pdf").status() == 401
+  })
+}
+
+test "a withdrawn article keeps its name and its first reason, and its file is deleted" {
+  with_server(() => {
+    (keeper, ann) = (admin(), sign_up("ann"))
+    query = "title=T&journal=J&field=F&year=2020&language=en&terms=cc0"
+    expect keeper.call_with_bytes("POST", "/articles?{query}", "forged results").status() == 201
+    expect count_files_containing("forged results") == 1
+
+    expect scene.withdraw(ann, 1).status() == 403
+    expect scene.withdraw(keeper, 7).status() == 404
+    expect scene.withdraw(keeper, 1).status() == 200
+    expect keeper.post("/articles/1/withdraw", `{"reason":"other"}`).status() == 200
+
+    shown = ann.get("/articles/1")
+    expect shown.text_at("title") == "T" and shown.text_at("withdrawn.reason") == "retracted"
+    expect ann.get("/files/1.pdf").status() == 410
+    expect becomes_true(1m, () => count_files_containing("forged results") == 0)
+  })
+}
+
+test "a withdrawn article's file can be uploaded again, as a new article" {
+  with_server(() => {
+    keeper = admin()
+    _ = scene.upload(keeper, "abc")
+    _ = scene.withdraw(keeper, 1)
+    expect scene.upload(keeper, "abc", field: "history").int_at("id") == 3
+    expect keeper.get("/files/1.pdf").status() == 410 and keeper.get("/files/3.pdf").body == "abc"
   })
 }

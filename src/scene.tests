@@ -28,3 +28,7 @@ pub fn upload(
   query = "title={contents.percent_encode()}&journal={journal.percent_encode()}&field={field.percent_encode()}"
   curator.call_with_bytes("POST", "/articles?{query}&year=2020&language=en&terms={terms}", contents)
 }
+
+pub fn withdraw(curator: TestClient, id: Int) -> Reply {
+  curator.post("/articles/{id}/withdraw", `{"reason":"retracted"}`)
+}

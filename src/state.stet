@@ -8,7 +8,8 @@ pub data ArticleIndexes { available_file: store.Index<Text> }
 
 pub ArticleIndexes is store.Indexes<Int, Article> {
   fn add_keys(edit self, _id: Int, article: Article) {
-    @available_file.add_unique(article.description.sha256)
+    // A withdrawn article's file may be uploaded again, which is how a description is corrected.
+    if article.status is :available(_) { @available_file.add_unique(article.description.sha256) }
   }
 }
 
@@ -35,10 +36,20 @@ pub State is saved_state.Stored {
     tx.guard_rule("only curators change the corpus", by_curator)
 
     keeps_history = edition >= before.edition
-      and articles.all_changes(before.articles, (id, old_article, _) => {
-        old_article is none and before.edition < id <= edition
+      and articles.all_changes(before.articles, (id, was, now) => {
+        edition_of_change(id, was, now) is some(changed_in)
+          and before.edition < changed_in <= edition
       })
 
     tx.guard_rule("an earlier edition of the corpus never changes", keeps_history)
   }
+}
+
+// An article may be added, and later withdrawn. Returns none for any other change.
+fn edition_of_change(id: Int, was: Article?, now: Article?) -> Int? {
+  article = try now
+  earlier = was else return id
+  :withdrawn(withdrawal) = article.status else return none
+  if earlier.status is :withdrawn(_) or earlier.description != article.description { return none }
+  withdrawal.edition
 }

@@ -1,0 +1,47 @@
+// These tests break each rule in `State.rules` on purpose. The routes never do, so nothing else
+// would notice if a rule were weakened or removed.
+import ./made_up
+
+// In this corpus, article 1 is available and article 2 was withdrawn.
+fn starting_state() -> State {
+  var state = State { edition: 3 }
+  state.articles.insert(1, made_up.article("a"))
+  state.articles.insert(2, Article { ..made_up.article("b"), status: made_up.withdrawn_in(3) })
+  state
+}
+
+// Returns the name of the rule that the edit breaks, or "".
+fn broken_rule(user_id: Str, role: Int, make_edit: fn(edit State)) -> Text {
+  before = starting_state()
+  var after = copy before, tx = saved_state.fake_tx(user_id, Moment.epoch(), role)
+  make_edit(edit after)
+  saved_state.run_rules(before, after, edit tx)
+  if tx.broken_rule is some(rule) { "{rule.text()}" } else { "" }
+}
+
+fn broken_by_putting(id: Int, article: Article, role: Int = access.curator_role) -> Text {
+  broken_rule("cy", role, state => {
+    state.edition += 1
+    state.articles.put(id, article)
+  })
+}
+
+test "only curators change the corpus" {
+  expect broken_by_putting(4, made_up.article("c")) == ""
+  expect broken_by_putting(4, made_up.article("c"), access.researcher_role)
+    == "only curators change the corpus"
+}
+
+test "an earlier edition of the corpus never changes" {
+  rule = "an earlier edition of the corpus never changes"
+  (a, b) = (made_up.article("a"), made_up.article("b"))
+  expect broken_by_putting(1, Article { ..a, status: made_up.withdrawn_in(4) }) == ""
+
+  expect broken_by_putting(3, made_up.article("c")) == rule
+  expect broken_by_putting(1, Article { ..a, status: made_up.withdrawn_in(3) }) == rule
+  expect broken_by_putting(1, Article { ..b, status: made_up.withdrawn_in(4) }) == rule
+  expect broken_by_putting(2, Article { ..b, status: made_up.withdrawn_in(4) }) == rule
+  expect broken_by_putting(2, b) == rule
+  expect broken_rule("cy", access.curator_role, state => state.articles.remove(1)) == rule
+  expect broken_rule("cy", access.curator_role, state => state.edition -= 1) == rule
+}
