@@ -1,0 +1,179 @@
+// Shares out places by Balinski and Young's quota method. Rounding by largest remainders can take a
+// place away from a group when the total grows, and the divisor methods can miss a group's share by
+// many places. This method does neither.
+
+pub const max_places = 100_000
+pub const max_shares = 200
+
+pub type Places = Int where 0 <= it <= max_places
+
+// Only the ratios between shares matter, so 1 and 3 mean the same as 25 and 75.
+pub type Share = Int where 1 <= it <= 1_000_000
+
+// Returns who gets each place in turn, as an index into `shares`. The order for a smaller size is
+// the start of the order for a larger one.
+pub fn place_order(shares: [Share], size: Places) -> List<Int> {
+  require 1 <= shares.size <= max_shares
+  claim result.size == size and every group in result { 0 <= group < shares.size }
+
+  // Each group gets its exact share, rounded up or down.
+  claim every group in 0..shares.size {
+    (result.count(it => it == group) - 1) * shares.sum() < shares[group] * size
+  }
+
+  claim every group in 0..shares.size {
+    shares[group] * size < (result.count(it => it == group) + 1) * shares.sum()
+  }
+
+  total = shares.sum(share => Int(share))
+  proof owed_at_most(shares, List.filled(shares.size, 0), total, size, 0, shares.size)
+  var order = List<Int>(), held = List.filled(shares.size, 0)
+  for given in 0..size {
+    invariant order.size == given and held.size == shares.size and held.sum() == given
+    invariant every group in order { 0 <= group < shares.size }
+    invariant every group in 0..shares.size { held[group] == order.count(it => it == group) }
+    invariant every group in 0..shares.size { (held[group] - 1) * total < shares[group] * given }
+    invariant owed(shares, held, total, size, shares.size) <= size - given
+
+    next = next_group(shares, held, total, given + 1)
+    spec held_before = held
+    held[next] += 1
+    order.push(next)
+    proof debts_stay_payable(shares, held_before, held, total, size, given, next)
+  }
+
+  proof nothing_owed(shares, held, total, size, shares.size)
+  order
+}
+
+// Of the groups that may have place number `place`, returns the one whose next place is due
+// soonest. The earlier group wins a tie.
+fn next_group(shares: [Share], held: [Int], total: Int, place: Int) -> Int {
+  proved require held.size == shares.size and every count in held { count >= 0 }
+  claim 0 <= result < shares.size and is_below_share(shares[result], held[result], total, place)
+  claim every group in 0..shares.size {
+    if is_below_share(shares[group], held[group], total, place) {
+      (held[result] + 1) * shares[group] <= (held[group] + 1) * shares[result]
+    }
+  }
+
+  var best: Int? = none
+  for group, share in shares {
+    invariant if best is some(leader) {
+      0 <= leader < group and is_below_share(shares[leader], held[leader], total, place)
+    }
+
+    invariant every other in 0..group {
+      if is_below_share(shares[other], held[other], total, place) {
+        best is some(leader)
+          and (held[leader] + 1) * shares[other] <= (held[other] + 1) * shares[leader]
+      }
+    }
+
+    if held[group] * total >= share * place { continue }
+    if best is some(leader) and (held[leader] + 1) * share <= (held[group] + 1) * shares[leader] {
+      continue
+    }
+
+    best = group
+  }
+
+  best else panic("fewer places are held than are shared out, so some group is below its share")
+}
+
+spec fn is_below_share(share: Int, held: Int, total: Int, size: Int) -> Bool {
+  held * total < share * size
+}
+
+// The rest proves that no group ends below its share rounded down, by showing that what's owed
+// always fits in the places that are left.
+
+// How many more places the first `groups` groups need, to reach their shares of `size` rounded
+// down.
+spec fn owed(shares: [Share], held: [Int], total: Int, size: Int, groups: Int) -> Int {
+  claim result >= 0
+
+  if groups <= 0 or groups > shares.size or groups > held.size or total <= 0 { return 0 }
+  owed(shares, held, total, size, groups - 1)
+    + max(shares[groups - 1] * size / total - held[groups - 1], 0)
+}
+
+proof fn nothing_owed(shares: [Share], held: [Int], total: Int, size: Int, groups: Int) {
+  require 0 <= groups <= shares.size == held.size, total > 0, size >= 0
+  require owed(shares, held, total, size, groups) == 0
+  claim every group in 0..groups { shares[group] * size < (held[group] + 1) * total }
+
+  if groups > 0 { nothing_owed(shares, held, total, size, groups - 1) }
+}
+
+// A group that has its share of `from` can only be owed its share of the places after that.
+proof fn owed_at_most(shares: [Share], held: [Int], total: Int, size: Int, from: Int, groups: Int) {
+  require 0 <= groups <= shares.size == held.size, total > 0, 0 <= from <= size
+  require every group in 0..groups {
+    held[group] * total >= shares[group] * from or (held[group] + 1) * total > shares[group] * size
+  }
+
+  claim owed(shares, held, total, size, groups) * total <= shares[..groups].sum() * (size - from)
+
+  if groups > 0 { owed_at_most(shares, held, total, size, from, groups - 1) }
+}
+
+proof fn owed_after_giving(
+  shares: [Share],
+  held: [Int],
+  after: [Int],
+  total: Int,
+  size: Int,
+  next: Int,
+  groups: Int,
+) {
+  require 0 <= groups <= shares.size == held.size,
+    after.size == held.size,
+    total > 0,
+    size >= 0,
+    0 <= next < shares.size
+  require every group in 0..held.size {
+    after[group] == held[group] + if group == next { 1 } else { 0 }
+  }
+
+  claim owed(shares, after, total, size, groups)
+    == owed(shares, held, total, size, groups)
+      - if next < groups and (held[next] + 1) * total <= shares[next] * size { 1 } else { 0 }
+
+  if groups > 0 {
+    owed_after_giving(shares, held, after, total, size, next, groups - 1)
+  }
+}
+
+// Either the place pays a debt, or none of the groups that could have had it is owed anything.
+proof fn debts_stay_payable(
+  shares: [Share],
+  held: [Int],
+  after: [Int],
+  total: Int,
+  size: Int,
+  given: Int,
+  next: Int,
+) {
+  require shares.size == held.size == after.size,
+    total == shares.sum() > 0,
+    0 <= given < size,
+    0 <= next < shares.size
+  require every group in 0..held.size {
+    after[group] == held[group] + if group == next { 1 } else { 0 }
+  }
+
+  require every group in 0..shares.size {
+    if is_below_share(shares[group], held[group], total, given + 1) {
+      (held[next] + 1) * shares[group] <= (held[group] + 1) * shares[next]
+    }
+  }
+
+  require owed(shares, held, total, size, shares.size) <= size - given
+  claim owed(shares, after, total, size, shares.size) <= size - given - 1
+
+  owed_after_giving(shares, held, after, total, size, next, shares.size)
+  if (held[next] + 1) * total > shares[next] * size {
+    owed_at_most(shares, held, total, size, given + 1, shares.size)
+  }
+}
