@@ -1,0 +1,84 @@
+// What a researcher asks for, apart from the sample's size. It stays the same as the sample grows.
+import json { Json }
+import ./apportion { Share }
+import ./article { Facets, Label, Year, label_key }
+
+// An article has to meet every part. An empty list accepts anything.
+pub data Criteria is Json {
+  fields: List<Text> = [],
+  languages: List<Text> = [],
+  terms: List<Text> = [],
+  from_year: Year = 1,
+  to_year: Year = 9_999,
+} where from_year <= to_year, "from_year can't be after to_year"
+
+pub fn Criteria.accepts(self, facets: Facets) -> Bool {
+  @from_year <= facets.year <= @to_year
+    and allows(@fields, facets.field)
+    and allows(@languages, facets.language)
+    and allows(@terms, facets.terms)
+}
+
+fn allows(choices: [Text], label: Text) -> Bool { choices.is_empty() or choices.has(label) }
+
+// Returns whether an article could meet both.
+fn Criteria.overlaps(self, other: Criteria) -> Bool {
+  claim every facets: Facets {
+    if @accepts(facets) and other.accepts(facets) { result }
+  }
+
+  max(@from_year, other.from_year) <= min(@to_year, other.to_year)
+    and share_a_choice(@fields, other.fields)
+    and share_a_choice(@languages, other.languages)
+    and share_a_choice(@terms, other.terms)
+}
+
+fn share_a_choice(first: [Text], second: [Text]) -> Bool {
+  first.is_empty() or second.is_empty() or first.any(label => second.has(label))
+}
+
+fn Criteria.with_label_keys(self) -> Criteria {
+  Criteria {
+    ..self,
+    fields: @fields.map(label => label_key(label)),
+    languages: @languages.map(label => label_key(label)),
+    terms: @terms.map(label => label_key(label)),
+  }
+}
+
+pub data Group is Json { name: Label, share: Share, criteria: Criteria = Criteria {} }
+pub type Groups = List<Group> where 1 <= it.size <= apportion.max_shares
+
+// `only` applies to every group.
+pub data Recipe is Json { seed: Label, only: Criteria, groups: Groups }
+
+// Each case has the positions of two groups.
+pub type Clash = same_name(Int, Int) | overlap(Int, Int)
+
+pub fn Recipe.new(seed: Label, only: Criteria, asked: Groups) -> Recipe {
+  // No article belongs to two groups, whatever is uploaded later.
+  claim if succeeds {
+    every facets: Facets {
+      every second in 0..result.groups.size {
+        every first in 0..second {
+          not (result.groups[first].criteria.accepts(facets)
+            and result.groups[second].criteria.accepts(facets))
+        }
+      }
+    }
+  }
+
+  groups = asked.map(group => Group { ..group, criteria: group.criteria.with_label_keys() })
+  for second, group in groups {
+    for first in 0..second {
+      if groups[first].name == group.name { fail Clash.same_name(first, second) }
+      if groups[first].criteria.overlaps(group.criteria) { fail Clash.overlap(first, second) }
+    }
+  }
+
+  Recipe { seed, only: only.with_label_keys(), groups }
+}
+
+pub fn Recipe.group_of(self, facets: Facets) -> Int? {
+  @groups.find_where(group => group.criteria.accepts(facets))
+}
