@@ -48,3 +48,7 @@ pub type Status = available(attachments.File) | withdrawn(Withdrawal)
 pub data Article { description: Description, status: Status }
 
 pub fn Article.file_name(self, id: Int) -> Text { "{id}.{@description.extension}" }
+
+pub fn Article.is_withdrawn_by(self, edition: Int) -> Bool {
+  @status is :withdrawn(withdrawal) and withdrawal.edition <= edition
+}

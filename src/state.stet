@@ -13,12 +13,11 @@ pub ArticleIndexes is store.Indexes<Int, Article> {
   }
 }
 
+pub type Articles = store.Table<Int, Article, store.InMemory, ArticleIndexes>
+
 // Each change to the corpus makes a new edition of it. An article's id is the number of the edition
 // that added it.
-pub type State {
-  pub edition: Int = 0,
-  pub articles: store.Table<Int, Article, store.InMemory, ArticleIndexes> = store.Table(),
-}
+pub type State { pub edition: Int = 0, pub articles: Articles = store.Table() }
 
 pub State is store.Tables
 
