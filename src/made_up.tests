@@ -1,6 +1,9 @@
 // Values for the tests that call functions directly.
 import server/attachments
 import ./article { Article, Description, Facets, Status, Withdrawal }
+import ./draw { Pick }
+import ./recipe { Criteria, Group, Recipe }
+import ./sample { Draft, Extent, Outcome, Sample }
 
 pub fn article(contents: Str, field: Str = "biology", journal: Str = "cell") -> Article {
   file = attachments.fake_file(contents)
@@ -19,4 +22,23 @@ pub fn article(contents: Str, field: Str = "biology", journal: Str = "cell") -> 
 
 pub fn withdrawn_in(edition: Int) -> Status {
   :withdrawn(Withdrawal { edition, at: Moment.epoch(), reason: "retracted" })
+}
+
+pub fn pick(id: Int, group: Int = 0) -> Pick {
+  Pick { article: id, sha256: "file {id}", journal: "journal {id}", group }
+}
+
+// Adds a version with these picks, and no check of them.
+pub fn grow(edit sample: Sample, added: [Pick]) {
+  drawn = sample.picks.size + added.size
+  extent = Extent { size: drawn, journal_cap: 1, edition: 0 }
+  outcome = Outcome { drawn, fingerprint: "", groups: [] }
+  sample.add_version(Draft { extent, outcome, added }, Moment.epoch())
+}
+
+pub fn sample_of(owner: Str, picks: [Pick]) -> Sample {
+  recipe = Recipe("seed", Criteria {}, [Group { name: "all", share: 1 }])
+  var made = Sample { owner, title: "Hedging", recipe }
+  grow(edit made, picks)
+  made
 }

@@ -13,11 +13,13 @@ import server/saved_state
 import ./access
 import ./accounts
 import ./corpus_routes
+import ./sample_routes
 import ./state { database }
 
 fn add_routes(edit router: http.Router<Text>) {
   accounts.add_routes(edit router)
   corpus_routes.add_routes(edit router)
+  sample_routes.add_routes(edit router)
   router.health("/healthz", () => true)
 }
 

@@ -1,6 +1,8 @@
 // Helpers for the tests that run the real server on a simulated network, disk and clock.
+import json
 import server/scenarios { Reply, TestClient, anonymous, as_user }
 import ./main
+import ./recipe { Criteria, Group }
 
 pub fn with_server(scene: fn()) {
   scenarios.run(main.main, settings: ["ADMIN_NAME=keeper", "ADMIN_PASSWORD=keeper password"], scene)
@@ -31,4 +33,35 @@ pub fn upload(
 
 pub fn withdraw(curator: TestClient, id: Int) -> Reply {
   curator.post("/articles/{id}/withdraw", `{"reason":"retracted"}`)
+}
+
+// Uploads "paper N" for each N from `first` to `last`. Each is from a journal of its own.
+pub fn stock(curator: TestClient, first: Int, last: Int, field: Str) {
+  for n in first..=last {
+    expect upload(curator, "paper {n}", field, "Journal {n}").status() == 201
+  }
+}
+
+const two_fields = [
+  Group { name: "bio", share: 2, criteria: Criteria { fields: ["Biology"] } },
+  Group { name: "hist", share: 1, criteria: Criteria { fields: ["history"] } },
+]
+
+// Asks for a sample of cc-by articles that's two thirds biology and one third history.
+pub fn ask(
+  researcher: TestClient,
+  size: Int,
+  journal_cap: Int = 100,
+  seed: Str = "seed",
+  edition: Int? = none,
+) -> Reply {
+  var body = json.object()
+    .put("title", "Hedging")
+    .put("seed", seed)
+    .put("size", size)
+    .put("journal_cap", journal_cap)
+    .put("only", Criteria { terms: ["cc-by"] })
+    .put("groups", two_fields)
+  if edition is some(number) { body = body.put("edition", number) }
+  researcher.post("/samples", body.finish())
 }

@@ -3,6 +3,7 @@ import server/saved_state { Tx }
 import server/store
 import ./access
 import ./article { Article }
+import ./sample { Sample }
 
 pub data ArticleIndexes { available_file: store.Index<Text> }
 
@@ -17,7 +18,11 @@ pub type Articles = store.Table<Int, Article, store.InMemory, ArticleIndexes>
 
 // Each change to the corpus makes a new edition of it. An article's id is the number of the edition
 // that added it.
-pub type State { pub edition: Int = 0, pub articles: Articles = store.Table() }
+pub type State {
+  pub edition: Int = 0,
+  pub articles: Articles = store.Table(),
+  pub samples: store.Table<Text, Sample> = store.Table(),
+}
 
 pub State is store.Tables
 
@@ -29,7 +34,7 @@ pub State is saved_state.Stored {
 
   fn rules(before: State, after: State, edit tx: Tx) {
     // A new table won't compile until it's listed here.
-    State { edition, articles } = after
+    State { edition, articles, samples } = after
 
     by_curator = articles.all_changes(before.articles, (_, _, _) => tx.role >= access.curator_role)
     tx.guard_rule("only curators change the corpus", by_curator)
@@ -41,6 +46,11 @@ pub State is saved_state.Stored {
       })
 
     tx.guard_rule("an earlier edition of the corpus never changes", keeps_history)
+
+    by_owner = samples.all_old_rows(before.samples, sample => sample.owner == tx.user_id)
+      and samples.all_new_values(before.samples, sample => sample.owner, id => id == tx.user_id)
+
+    tx.guard_rule("only its owner changes a sample", by_owner)
   }
 }
 

@@ -2,11 +2,12 @@
 // would notice if a rule were weakened or removed.
 import ./made_up
 
-// In this corpus, article 1 is available and article 2 was withdrawn.
+// Article 1 is available, article 2 was withdrawn, and Ann has a sample of both.
 fn starting_state() -> State {
   var state = State { edition: 3 }
   state.articles.insert(1, made_up.article("a"))
   state.articles.insert(2, Article { ..made_up.article("b"), status: made_up.withdrawn_in(3) })
+  state.samples.insert("s", made_up.sample_of("ann", [made_up.pick(1), made_up.pick(2)]))
   state
 }
 
@@ -44,4 +45,20 @@ test "an earlier edition of the corpus never changes" {
   expect broken_by_putting(2, b) == rule
   expect broken_rule("cy", access.curator_role, state => state.articles.remove(1)) == rule
   expect broken_rule("cy", access.curator_role, state => state.edition -= 1) == rule
+}
+
+fn broken_by_editing(user_id: Str, make_edit: fn(edit Sample)) -> Text {
+  broken_rule(user_id, 0, state => {
+    _ = state.samples.update("s", sample => make_edit(edit sample))
+  })
+}
+
+test "only its owner changes a sample" {
+  rule = "only its owner changes a sample"
+  expect broken_by_editing("ann", sample => made_up.grow(edit sample, [made_up.pick(3)])) == ""
+  expect broken_by_editing("bo", sample => made_up.grow(edit sample, [made_up.pick(3)])) == rule
+  expect broken_by_editing("ann", sample => sample.owner = "bo") == rule
+  expect broken_rule("bo", 0, state => state.samples.put("t", made_up.sample_of("ann", [
+    made_up.pick(1),
+  ]))) == rule
 }

@@ -1,0 +1,64 @@
+// A saved sample. It only ever grows, so each version is the start of one list of picks.
+import codec
+import sha256
+import ./apportion { place_order }
+import ./draw { Pick }
+import ./pool { Pool }
+import ./recipe { Recipe }
+
+pub type SampleSize = Int where 1 <= it <= apportion.max_places
+pub type JournalCap = Int where 1 <= it <= apportion.max_places
+
+// What each version asks for anew.
+pub data Extent { size: SampleSize, journal_cap: JournalCap, edition: Int }
+
+pub data GroupOutcome { places: Int, drawn: Int }
+
+// The version is the sample's first `drawn` picks.
+pub data Outcome { drawn: Size, fingerprint: Text, groups: List<GroupOutcome> }
+
+pub data Version { extent: Extent, outcome: Outcome, saved_at: Moment }
+
+pub data Sample {
+  owner: Text,
+  title: Text,
+  recipe: Recipe,
+  versions: List<Version> = [],
+  picks: List<Pick> = [],
+}
+
+// Versions are numbered from 1.
+pub fn Sample.version(self, number: Int) -> read Version? {
+  if number < 1 { none } else { @versions.get(number - 1) }
+}
+
+// A version that has been drawn but not saved. Drawing reads the whole corpus, which would hold up
+// other writers if it were done in a change.
+pub data Draft { extent: Extent, outcome: Outcome, added: List<Pick> }
+
+pub fn Sample.draft(self, pools: [Pool], extent: Extent) -> Draft {
+  order = place_order(@recipe.groups.map(group => group.share), extent.size)
+  picks = draw.draw(@picks, pools.map(pool => pool.queue), order, extent.journal_cap)
+  groups = List.filled_by(pools.size, group => GroupOutcome {
+    places: order.count(it => it == group),
+    drawn: picks.count(pick => pick.group == group),
+  })
+
+  outcome = Outcome { drawn: picks.size, fingerprint: fingerprint(picks), groups }
+  Draft { extent, outcome, added: picks[@picks.size..] }
+}
+
+pub fn Sample.add_version(edit self, draft: Draft, now: Moment) {
+  claim @picks == old @picks + draft.added and @versions.starts_with(old @versions)
+
+  @picks.extend(draft.added)
+  @versions.push(Version { extent: draft.extent, outcome: draft.outcome, saved_at: now })
+}
+
+// The SHA-256 of the files' own, one to a line, in the order that they were drawn.
+fn fingerprint(picks: [Pick]) -> Text {
+  var hash = sha256.Sha256.new()
+  for pick in picks { hash.add("{pick.sha256}\n") }
+
+  codec.hex(hash.digest())
+}

@@ -1,0 +1,40 @@
+// How a sample is shown.
+import error
+import json { Json }
+import ./sample { Sample }
+
+pub data GroupView { name: Text, places: Int, drawn: Int }
+
+pub data VersionView is Json {
+  sample: Text,
+  version: Int,
+  citation: Text,
+  size: Int,
+  journal_cap: Int,
+  edition: Int,
+  drawn: Int,
+  fingerprint: Text,
+  groups: List<GroupView>,
+}
+
+pub fn version_view(id: Str, sample: Sample, number: Int) -> VersionView {
+  version = error.found(sample.version(number))
+  (extent, outcome) = (version.extent, version.outcome)
+  groups = List.filled_by(outcome.groups.size, at => GroupView {
+    name: sample.recipe.groups[at].name,
+    places: outcome.groups[at].places,
+    drawn: outcome.groups[at].drawn,
+  })
+
+  VersionView {
+    sample: id,
+    version: number,
+    citation: "{sample.title}. Sample {id}, version {number}, {version.saved_at}. {outcome.drawn.with_noun("article", "articles")}, fingerprint {outcome.fingerprint}.",
+    size: extent.size,
+    journal_cap: extent.journal_cap,
+    edition: extent.edition,
+    drawn: outcome.drawn,
+    fingerprint: outcome.fingerprint,
+    groups,
+  }
+}
