@@ -28,3 +28,4 @@
 - A withdrawal is final, and deletes the file. Withdrawing again keeps the first reason.
 - Fields, languages, terms and journals are compared without regard to case or to spaces at either
   end. Other variants, such as "en" and "english", are different.
+- Samples are never deleted, since they may have been cited, and neither are accounts.

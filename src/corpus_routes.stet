@@ -120,7 +120,7 @@ fn withdraw(curator: Staff<Text>, request: Request, id: Int, notice: Notice) -> 
 
 pub type PageSize = Int where 1 <= it <= 1_000
 
-data Paging is http.Query { from: Text = "", limit: PageSize = 100 }
+pub data Paging is http.Query { from: Text = "", limit: PageSize = 100 }
 data ArticlePage is Json { articles: List<ArticleView>, next: Text? }
 
 fn list(_: SignedIn<Text>, request: Request, paging: Paging) -> ArticlePage {

@@ -12,6 +12,7 @@ import server/members
 import server/saved_state
 import ./access
 import ./accounts
+import ./citation_routes
 import ./corpus_routes
 import ./sample_routes
 import ./state { database }
@@ -20,6 +21,7 @@ fn add_routes(edit router: http.Router<Text>) {
   accounts.add_routes(edit router)
   corpus_routes.add_routes(edit router)
   sample_routes.add_routes(edit router)
+  citation_routes.add_routes(edit router)
   router.health("/healthz", () => true)
 }
 

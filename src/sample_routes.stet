@@ -5,10 +5,11 @@ import server/http { Created, Reply, Request, Response, SignedIn }
 import server/slots
 import server/verbs { Verbs }
 import ./article { Label, Line }
+import ./corpus_routes { Paging }
 import ./pool
 import ./recipe { Criteria, Groups, Recipe }
 import ./sample { Draft, Extent, JournalCap, Sample, SampleSize }
-import ./sample_views { version_view }
+import ./sample_views { SampleView, sample_view, version_view }
 import ./state { State, database }
 
 // A draw holds every article that matches in memory, so few run at once, and each may use a lot.
@@ -16,7 +17,18 @@ const max_draws_at_once = 2
 const drawing = http.Options { time_limit: 5m, memory: 4 << 30, cpu: 2s }
 
 pub fn add_routes(edit router: http.Router<Text>) {
+  router.read("GET /samples", list_own)
   router.with(drawing, group => { group.write("POST /samples", create) })
+}
+
+data SamplePage is Json { samples: List<SampleView>, next: Text? }
+
+fn list_own(caller: SignedIn<Text>, request: Request, paging: Paging) -> SamplePage {
+  database.read(request, state => {
+    own = state.samples.all_with_key(it => it.owner, caller.id)
+    page = own.page(paging.from, paging.limit, (id, sample) => sample_view(id, sample))
+    SamplePage { samples: page.items, next: page.next }
+  })
 }
 
 data NewSample is Json {

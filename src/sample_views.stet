@@ -1,7 +1,27 @@
 // How a sample is shown.
 import error
 import json { Json }
-import ./sample { Sample }
+import ./recipe { Recipe }
+import ./sample { Outcome, Sample }
+
+pub data VersionSummary { version: Int, size: Int, drawn: Int, fingerprint: Text }
+
+pub data SampleView is Json {
+  id: Text,
+  title: Text,
+  recipe: Recipe,
+  versions: List<VersionSummary>,
+}
+
+pub fn sample_view(id: Str, sample: Sample) -> SampleView {
+  versions = List.filled_by(sample.versions.size, at => {
+    version = sample.versions[at]
+    Outcome { drawn, fingerprint, .. } = version.outcome
+    VersionSummary { version: at + 1, size: version.extent.size, drawn, fingerprint }
+  })
+
+  SampleView { id, title: sample.title, recipe: sample.recipe, versions }
+}
 
 pub data GroupView { name: Text, places: Int, drawn: Int }
 

@@ -5,12 +5,23 @@ import ./access
 import ./article { Article }
 import ./sample { Sample }
 
+const max_samples_per_member = 1_000
+const max_picks_per_member = 2_000_000
+
 pub data ArticleIndexes { available_file: store.Index<Text> }
 
 pub ArticleIndexes is store.Indexes<Int, Article> {
   fn add_keys(edit self, _id: Int, article: Article) {
     // A withdrawn article's file may be uploaded again, which is how a description is corrected.
     if article.status is :available(_) { @available_file.add_unique(article.description.sha256) }
+  }
+}
+
+pub data SampleIndexes { owner: store.Index<Text> }
+
+pub SampleIndexes is store.Indexes<Text, Sample> {
+  fn add_keys(edit self, _id: Text, sample: Sample) {
+    @owner.add_amount(sample.owner, sample.picks.size)
   }
 }
 
@@ -21,7 +32,7 @@ pub type Articles = store.Table<Int, Article, store.InMemory, ArticleIndexes>
 pub type State {
   pub edition: Int = 0,
   pub articles: Articles = store.Table(),
-  pub samples: store.Table<Text, Sample> = store.Table(),
+  pub samples: store.Table<Text, Sample, store.InMemory, SampleIndexes> = store.Table(),
 }
 
 pub State is store.Tables
@@ -51,6 +62,17 @@ pub State is saved_state.Stored {
       and samples.all_new_values(before.samples, sample => sample.owner, id => id == tx.user_id)
 
     tx.guard_rule("only its owner changes a sample", by_owner)
+
+    within_quota = samples.all_changes(before.samples, (_, _, _) => {
+      samples.count_by(it => it.owner, tx.user_id) <= max_samples_per_member
+        and samples.sum_by(it => it.owner, tx.user_id) <= max_picks_per_member
+    })
+
+    tx.guard_rule(
+      "a member keeps within their quota",
+      within_quota,
+      message: "You may keep 1,000 samples, with 2,000,000 articles between them.",
+    )
   }
 }
 

@@ -62,3 +62,15 @@ test "only its owner changes a sample" {
     made_up.pick(1),
   ]))) == rule
 }
+
+fn broken_by_adding(count: Int, size: Int) -> Text {
+  sample = made_up.sample_of("bo", List.filled_by(size, id => made_up.pick(id)))
+  broken_rule("bo", 0, state => for n in 0..count { state.samples.insert("{n}", sample) })
+}
+
+test "a member keeps within their quota" {
+  set_time_limit(120s)
+  refusal = "You may keep 1,000 samples, with 2,000,000 articles between them."
+  expect broken_by_adding(1_000, 1) == "" and broken_by_adding(1_001, 1) == refusal
+  expect broken_by_adding(21, 100_000) == refusal
+}

@@ -1,0 +1,29 @@
+// The routes that show a saved sample. They're open to anyone who has its id, which can't be
+// guessed, so that a reader can follow a citation without an account.
+import error
+import server/http { Anyone, Request }
+import server/verbs { Verbs }
+import ./sample { Sample }
+import ./sample_views { SampleView, VersionView, sample_view, version_view }
+import ./state { State, database }
+
+pub fn add_routes(edit router: http.Router<Text>) {
+  router.read("GET /samples/:id", show_sample)
+  router.read("GET /samples/:id/versions/:number", show_version)
+}
+
+// A sample can be many megabytes, so this lends it to `show` and doesn't copy it.
+fn with_sample<T: Owned>(state: State, id: Str, show: fn(Sample) -> T fails error.Error) -> T {
+  error.found(state.samples.read(id, show))
+}
+
+fn show_sample(_: Anyone, request: Request, id: Str) -> SampleView {
+  database.read(request, state => with_sample(state, id, sample => sample_view(id, sample)))
+}
+
+fn show_version(_: Anyone, request: Request, id: Str, number: Int) -> VersionView {
+  database.read(
+    request,
+    state => with_sample(state, id, sample => version_view(id, sample, number)),
+  )
+}
