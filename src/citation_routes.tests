@@ -1,5 +1,7 @@
+import codec
+import sha256
 import server/scenarios { anonymous, power_loss, start }
-import ./scene { admin, ask, sign_up, stock, with_server }
+import ./scene { admin, ask, path_of, sign_up, stock, with_server }
 
 with scenarios
 
@@ -22,5 +24,61 @@ test "anyone with its id sees a saved sample, and only its owner lists it" {
 
     expect ann.get("/samples").text_at("samples.0.id") == id
     expect bo.get("/samples").int_at("samples.size") == 0
+  })
+}
+
+test "a colleague downloads the files, and they match their checksums and the fingerprint" {
+  with_server(() => {
+    (keeper, ann, bo) = (admin(), sign_up("ann"), sign_up("bo"))
+    stock(keeper, 1, 4, "biology")
+    stock(keeper, 5, 6, "history")
+    saved = ask(ann, 3)
+
+    var hashes = ""
+    for line in bo.get("{path_of(saved)}/checksums").body.lines() {
+      [listed, name] = line.words().list() else panic("a line has a checksum and a name")
+      expect codec.hex(sha256.sha256(bo.get("/files/{name}").bytes())) == listed
+      hashes.add("{listed}\n")
+    }
+
+    expect hashes.lines().size == 3
+    expect codec.hex(sha256.sha256(hashes)) == saved.text_at("fingerprint")
+  })
+}
+
+test "a withdrawn article stays as a named gap, and nothing else changes" {
+  with_server(() => {
+    (keeper, ann) = (admin(), sign_up("ann"))
+    stock(keeper, 1, 4, "biology")
+    stock(keeper, 5, 6, "history")
+    saved = ask(ann, 3)
+    path = path_of(saved)
+    before = ann.get("{path}/checksums").body.lines().map(line => "{line}")
+    id = ann.get("{path}/manifest").int_at("entries.1.article.id")
+    _ = scene.withdraw(keeper, id)
+
+    expect ann.get("{path}/checksums").body
+      == "{before[0]}\n# withdrawn: {before[1]}\n{before[2]}\n"
+    expect ann.get(path).body == saved.body.replace(`"gaps":0`, `"gaps":1`)
+    listed = ann.get("{path}/manifest")
+    expect listed.int_at("entries.size") == 3
+    expect listed.text_at("entries.1.article.title") == "paper {id}"
+    expect listed.text_at("entries.1.article.withdrawn.reason") == "retracted"
+  })
+}
+
+test "a manifest comes in pages" {
+  with_server(() => {
+    stock(admin(), 1, 4, "biology")
+    ann = sign_up("ann")
+    path = "{path_of(ask(ann, 4))}/manifest"
+
+    first = ann.get("{path}?limit=2")
+    expect first.int_at("entries.size") == 2 and first.int_at("next") == 3
+    last = ann.get("{path}?limit=1&from=3")
+    expect last.int_at("entries.0.position") == 3 and last.text_at("entries.0.group") == "bio"
+    expect not last.contains(`"next"`)
+    expect ann.get("{path}?from=4").int_at("entries.size") == 0
+    expect ann.get("{path}?since={each(0, 2)}").status() == 400
   })
 }

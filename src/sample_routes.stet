@@ -67,7 +67,7 @@ fn create(caller: SignedIn<Text>, request: Request, new: NewSample) -> Response 
     var sample = copy empty
     sample.add_version(draft, tx.now)
     id = tx.new_id()
-    view = version_view(id, sample, 1)
+    view = version_view(state.articles, id, sample, 1)
     state.samples.insert(id, sample)
     Created(view).respond()
   })

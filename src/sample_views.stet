@@ -1,8 +1,10 @@
 // How a sample is shown.
 import error
 import json { Json }
+import ./manifest
 import ./recipe { Recipe }
 import ./sample { Outcome, Sample }
+import ./state { Articles }
 
 pub data VersionSummary { version: Int, size: Int, drawn: Int, fingerprint: Text }
 
@@ -33,11 +35,12 @@ pub data VersionView is Json {
   journal_cap: Int,
   edition: Int,
   drawn: Int,
+  gaps: Int,  // How many of those drawn have been withdrawn by now.
   fingerprint: Text,
   groups: List<GroupView>,
 }
 
-pub fn version_view(id: Str, sample: Sample, number: Int) -> VersionView {
+pub fn version_view(articles: Articles, id: Str, sample: Sample, number: Int) -> VersionView {
   version = error.found(sample.version(number))
   (extent, outcome) = (version.extent, version.outcome)
   groups = List.filled_by(outcome.groups.size, at => GroupView {
@@ -54,6 +57,7 @@ pub fn version_view(id: Str, sample: Sample, number: Int) -> VersionView {
     journal_cap: extent.journal_cap,
     edition: extent.edition,
     drawn: outcome.drawn,
+    gaps: manifest.count_gaps(articles, sample.picks[..outcome.drawn]),
     fingerprint: outcome.fingerprint,
     groups,
   }

@@ -65,3 +65,8 @@ pub fn ask(
   if edition is some(number) { body = body.put("edition", number) }
   researcher.post("/samples", body.finish())
 }
+
+// The path of the version that a reply shows.
+pub fn path_of(version: Reply) -> Text {
+  "/samples/{version.text_at("sample")}/versions/{version.int_at("version")}"
+}
