@@ -29,3 +29,6 @@
 - Fields, languages, terms and journals are compared without regard to case or to spaces at either
   end. Other variants, such as "en" and "english", are different.
 - Samples are never deleted, since they may have been cited, and neither are accounts.
+- Groups share a journal's cap, and take places in turn. So an earlier place may use up a journal
+  that a later group needed, even where another choice would have filled both. A draw never goes
+  back on a pick, since an enlargement couldn't.

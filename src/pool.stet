@@ -4,25 +4,27 @@ import ./draw { Pick }
 import ./recipe { Recipe }
 import ./state { Articles }
 
-// One group's articles, in the order that they're drawn.
-pub data Pool { queue: List<Pick> }
+// One group's articles. `queue` has those that can be drawn, in order. The rest either don't meet
+// the recipe's `only`, or had been withdrawn.
+pub data Pool { queue: List<Pick> = [], excluded: Int = 0, withdrawn: List<Int> = [] }
 
 // Returns a pool for each of the recipe's groups. An article that was withdrawn after `edition` is
 // still in its pool, so that drawing again gives the same sample, with a gap.
 pub fn gather(articles: Articles, recipe: Recipe, edition: Int) -> List<Pool> {
-  var pools = List.filled(recipe.groups.size, Pool { queue: [] })
+  var pools = List.filled(recipe.groups.size, Pool {})
   for row in articles.all().through(edition) {
     article = row.value()
     description = article.description
     group = recipe.group_of(description.facets) else continue
-    if not recipe.only.accepts(description.facets) or article.is_withdrawn_by(edition) { continue }
-
-    pools[group].queue.push(Pick {
-      article: row.key(),
-      sha256: description.sha256,
-      journal: description.journal_key,
-      group,
-    })
+    edit pool = pools[group]
+    if not recipe.only.accepts(description.facets) {
+      pool.excluded += 1
+    } else if article.is_withdrawn_by(edition) {
+      pool.withdrawn.push(row.key())
+    } else {
+      journal = description.journal_key
+      pool.queue.push(Pick { article: row.key(), sha256: description.sha256, journal, group })
+    }
   }
 
   for edit pool in pools { pool.queue.sort_by(pick => rank(recipe.seed, pick.sha256)) }

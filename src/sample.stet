@@ -5,6 +5,7 @@ import ./apportion { place_order }
 import ./draw { Pick }
 import ./pool { Pool }
 import ./recipe { Recipe }
+import ./shortage { Drawn, Shortage }
 
 pub type SampleSize = Int where 1 <= it <= apportion.max_places
 pub type JournalCap = Int where 1 <= it <= apportion.max_places
@@ -12,7 +13,7 @@ pub type JournalCap = Int where 1 <= it <= apportion.max_places
 // What each version asks for anew.
 pub data Extent { size: SampleSize, journal_cap: JournalCap, edition: Int }
 
-pub data GroupOutcome { places: Int, drawn: Int }
+pub data GroupOutcome { places: Int, drawn: Int, shortage: Shortage? }
 
 // The version is the sample's first `drawn` picks.
 pub data Outcome { drawn: Size, fingerprint: Text, groups: List<GroupOutcome> }
@@ -39,9 +40,16 @@ pub data Draft { extent: Extent, outcome: Outcome, added: List<Pick> }
 pub fn Sample.draft(self, pools: [Pool], extent: Extent) -> Draft {
   order = place_order(@recipe.groups.map(group => group.share), extent.size)
   picks = draw.draw(@picks, pools.map(pool => pool.queue), order, extent.journal_cap)
-  groups = List.filled_by(pools.size, group => GroupOutcome {
-    places: order.count(it => it == group),
-    drawn: picks.count(pick => pick.group == group),
+  in_sample = Drawn(picks)
+  groups = List.filled_by(pools.size, group => {
+    places = order.count(it => it == group)
+    drawn = picks.count(pick => pick.group == group)
+    if drawn == places { return GroupOutcome { places, drawn, shortage: none } }
+    GroupOutcome {
+      places,
+      drawn,
+      shortage: shortage.explain(pools[group], in_sample, places - drawn),
+    }
   })
 
   outcome = Outcome { drawn: picks.size, fingerprint: fingerprint(picks), groups }

@@ -46,3 +46,26 @@ test "a request that makes no sense is refused" {
     expect overlapping.text_at("message") == "an article could be in both groups[0] and groups[1]"
   })
 }
+
+test "a shortage is explained, and no other group takes the empty places" {
+  with_server(() => {
+    (keeper, ann) = (admin(), sign_up("ann"))
+    stock(keeper, 1, 9, "biology")
+    for journal in ["Past", "PAST", " past"] {
+      _ = scene.upload(keeper, "in {journal}", "history", journal)
+    }
+
+    _ = scene.upload(keeper, "closed", "history", terms: "reserved")
+    _ = scene.withdraw(keeper, scene.upload(keeper, "forged", "history").int_at("id"))
+
+    short = ask(ann, 9, journal_cap: 1)
+    expect short.int_at("size") == 9 and short.int_at("drawn") == 7
+    expect short.json_at("groups.0") == `{"name":"bio","places":6,"drawn":6}`
+    expect short.json_at("groups.1.shortage")
+      == `{"empty_places":2,"excluded":1,"withdrawn":1,"same_file":0,`
+        + `"over_cap":2,"capped_journals":[{"journal":"past","passed_over":2}]}`
+
+    expect ask(ann, 3, edition: 9).text_at("groups.1.explanation")
+      == "1 place is empty. The corpus has no other articles in this group."
+  })
+}

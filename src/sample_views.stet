@@ -3,7 +3,8 @@ import error
 import json { Json }
 import ./manifest
 import ./recipe { Recipe }
-import ./sample { Outcome, Sample }
+import ./sample { GroupOutcome, Outcome, Sample }
+import ./shortage { Shortage }
 import ./state { Articles }
 
 pub data VersionSummary { version: Int, size: Int, drawn: Int, fingerprint: Text }
@@ -25,7 +26,7 @@ pub fn sample_view(id: Str, sample: Sample) -> SampleView {
   SampleView { id, title: sample.title, recipe: sample.recipe, versions }
 }
 
-pub data GroupView { name: Text, places: Int, drawn: Int }
+pub data GroupView { name: Text, places: Int, drawn: Int, explanation: Text?, shortage: Shortage? }
 
 pub data VersionView is Json {
   sample: Text,
@@ -43,10 +44,10 @@ pub data VersionView is Json {
 pub fn version_view(articles: Articles, id: Str, sample: Sample, number: Int) -> VersionView {
   version = error.found(sample.version(number))
   (extent, outcome) = (version.extent, version.outcome)
-  groups = List.filled_by(outcome.groups.size, at => GroupView {
-    name: sample.recipe.groups[at].name,
-    places: outcome.groups[at].places,
-    drawn: outcome.groups[at].drawn,
+  groups = List.filled_by(outcome.groups.size, at => {
+    GroupOutcome { places, drawn, shortage } = outcome.groups[at]
+    explanation = shortage.map(it => it.sentence())
+    GroupView { name: sample.recipe.groups[at].name, places, drawn, explanation, shortage }
   })
 
   VersionView {
