@@ -32,3 +32,7 @@
 - Groups share a journal's cap, and take places in turn. So an earlier place may use up a journal
   that a later group needed, even where another choice would have filled both. A draw never goes
   back on a pick, since an enlargement couldn't.
+- A gap keeps its group's place and counts toward its journal's cap. If its file is uploaded again,
+  that article isn't drawn into a sample that has the gap.
+- An enlargement at the same size fills empty places, and is refused if it can't fill any.
+- If two enlargements of a sample overlap, one may be refused with 409, and can be sent again.

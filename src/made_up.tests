@@ -33,7 +33,10 @@ pub fn grow(edit sample: Sample, added: [Pick]) {
   drawn = sample.picks.size + added.size
   extent = Extent { size: drawn, journal_cap: 1, edition: 0 }
   outcome = Outcome { drawn, fingerprint: "", groups: [] }
-  sample.add_version(Draft { extent, outcome, added }, Moment.epoch())
+  sample.add_version(
+    Draft { number: sample.versions.size + 1, extent, outcome, added },
+    Moment.epoch(),
+  )
 }
 
 pub fn sample_of(owner: Str, picks: [Pick]) -> Sample {

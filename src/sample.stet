@@ -13,6 +13,11 @@ pub type JournalCap = Int where 1 <= it <= apportion.max_places
 // What each version asks for anew.
 pub data Extent { size: SampleSize, journal_cap: JournalCap, edition: Int }
 
+// A lower cap could be broken by the picks that the sample already has.
+pub fn Extent.is_at_least(self, other: Extent) -> Bool {
+  @size >= other.size and @journal_cap >= other.journal_cap
+}
+
 pub data GroupOutcome { places: Int, drawn: Int, shortage: Shortage? }
 
 // The version is the sample's first `drawn` picks.
@@ -33,11 +38,28 @@ pub fn Sample.version(self, number: Int) -> read Version? {
   if number < 1 { none } else { @versions.get(number - 1) }
 }
 
+pub fn Sample.latest(self) -> read Version {
+  @versions.last() else panic("a saved sample has a version")
+}
+
+// Returns whether everything that could have been cited of `earlier` is still the same.
+pub fn Sample.contains(self, earlier: Sample) -> Bool {
+  @title == earlier.title
+    and @recipe == earlier.recipe
+    and @versions.starts_with(earlier.versions)
+    and @picks.starts_with(earlier.picks)
+}
+
 // A version that has been drawn but not saved. Drawing reads the whole corpus, which would hold up
 // other writers if it were done in a change.
-pub data Draft { extent: Extent, outcome: Outcome, added: List<Pick> }
+pub data Draft { number: Int, extent: Extent, outcome: Outcome, added: List<Pick> }
 
 pub fn Sample.draft(self, pools: [Pool], extent: Extent) -> Draft {
+  claim draw.has_no_file_twice(@picks + result.added)
+  claim every journal: Text {
+    draw.from_journal(@picks + result.added, journal) <= extent.journal_cap
+  }
+
   order = place_order(@recipe.groups.map(group => group.share), extent.size)
   picks = draw.draw(@picks, pools.map(pool => pool.queue), order, extent.journal_cap)
   in_sample = Drawn(picks)
@@ -53,11 +75,12 @@ pub fn Sample.draft(self, pools: [Pool], extent: Extent) -> Draft {
   })
 
   outcome = Outcome { drawn: picks.size, fingerprint: fingerprint(picks), groups }
-  Draft { extent, outcome, added: picks[@picks.size..] }
+  Draft { number: @versions.size + 1, extent, outcome, added: picks[@picks.size..] }
 }
 
 pub fn Sample.add_version(edit self, draft: Draft, now: Moment) {
-  claim @picks == old @picks + draft.added and @versions.starts_with(old @versions)
+  require draft.number == @versions.size + 1
+  claim @picks == old @picks + draft.added and @contains(old self)
 
   @picks.extend(draft.added)
   @versions.push(Version { extent: draft.extent, outcome: draft.outcome, saved_at: now })

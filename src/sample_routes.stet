@@ -12,13 +12,18 @@ import ./sample { Draft, Extent, JournalCap, Sample, SampleSize }
 import ./sample_views { SampleView, sample_view, version_view }
 import ./state { State, database }
 
+const max_versions = 100
+
 // A draw holds every article that matches in memory, so few run at once, and each may use a lot.
 const max_draws_at_once = 2
 const drawing = http.Options { time_limit: 5m, memory: 4 << 30, cpu: 2s }
 
 pub fn add_routes(edit router: http.Router<Text>) {
   router.read("GET /samples", list_own)
-  router.with(drawing, group => { group.write("POST /samples", create) })
+  router.with(drawing, group => {
+    group.write("POST /samples", create)
+    group.write("POST /samples/:id/versions", enlarge)
+  })
 }
 
 data SamplePage is Json { samples: List<SampleView>, next: Text? }
@@ -71,6 +76,61 @@ fn create(caller: SignedIn<Text>, request: Request, new: NewSample) -> Response 
     state.samples.insert(id, sample)
     Created(view).respond()
   })
+}
+
+data Enlargement is Json {
+  size: SampleSize,
+  journal_cap: JournalCap? = none,
+  edition: Size? = none,
+}
+
+// Anything that could refuse a request that once succeeded is tested in the write, so that a repeat
+// with an idempotency key gets the first reply.
+fn enlarge(caller: SignedIn<Text>, request: Request, id: Str, asked: Enlargement) -> Response {
+  drafted: Draft? = take_turn(() => database.read(request, state => {
+    sample = own_sample(state, caller.id, id)
+    current = sample.latest().extent
+    extent = Extent {
+      size: asked.size,
+      journal_cap: asked.journal_cap else current.journal_cap,
+      edition: edition_to_use(state, asked.edition),
+    }
+
+    if extent.is_at_least(current) { some(draft_of(state, sample, extent)) } else { none }
+  }))
+
+  database.write(request, caller, (state, tx) => {
+    var sample = own_sample(state, tx.user_id, id)
+    draft = drafted else fail error.conflict(
+      "a sample's size and journal cap can't be lowered",
+      code: "cannot_shrink",
+    )
+    check_follows(sample, draft)
+    sample.add_version(draft, tx.now)
+    view = version_view(state.articles, id, sample, draft.number)
+    state.samples.put(id, sample)
+    Created(view).respond()
+  })
+}
+
+fn check_follows(sample: Sample, draft: Draft) {
+  if draft.number != sample.versions.size + 1 {
+    fail error.conflict("another request enlarged the sample first", code: "enlarged_meanwhile")
+  }
+
+  if draft.added.is_empty() and draft.extent.size == sample.latest().extent.size {
+    fail error.conflict("there's nothing to add at this size", code: "nothing_to_add")
+  }
+
+  if draft.number > max_versions {
+    fail error.conflict("a sample may have {max_versions} versions", code: "too_many_versions")
+  }
+}
+
+fn own_sample(state: State, member: Str, id: Str) -> Sample {
+  sample = error.found(state.samples.get(id))
+  if sample.owner != member { fail error.forbidden("only its owner can change a sample") }
+  sample
 }
 
 fn edition_to_use(state: State, asked: Size?) -> Int {

@@ -1,5 +1,6 @@
+import tasks
 import server/scenarios { anonymous }
-import ./scene { admin, ask, sign_up, stock, with_server }
+import ./scene { admin, ask, checksums, sign_up, stock, with_server }
 
 with scenarios
 
@@ -67,5 +68,89 @@ test "a shortage is explained, and no other group takes the empty places" {
 
     expect ask(ann, 3, edition: 9).text_at("groups.1.explanation")
       == "1 place is empty. The corpus has no other articles in this group."
+  })
+}
+
+test "an enlarged sample contains the smaller one, and equals one that was large from the start" {
+  with_server(() => {
+    (keeper, ann) = (admin(), sign_up("ann"))
+    stock(keeper, 1, 8, "biology")
+    stock(keeper, 9, 12, "history")
+    small = ask(ann, 4)
+    first_files = checksums(small)
+
+    large = scene.enlarge(ann, small.text_at("sample"), 9)
+    expect large.status() == 201 and large.int_at("version") == 2 and large.int_at("drawn") == 9
+    expect checksums(large) == first_files + checksums(large, "since=1")
+    expect checksums(small) == first_files and ann.get(scene.path_of(small)).body == small.body
+    expect large.text_at("fingerprint") == ask(ann, 9).text_at("fingerprint")
+  })
+}
+
+test "an enlargement fills empty places from new uploads or a higher cap, but never a gap" {
+  with_server(() => {
+    (keeper, ann) = (admin(), sign_up("ann"))
+    _ = scene.upload(keeper, "forged", "history", "Past")
+    id = ask(ann, 6, journal_cap: 1).text_at("sample")
+    _ = scene.withdraw(keeper, 1)
+
+    // One has the gap's file, and the other its journal.
+    _ = scene.upload(keeper, "forged", "history", "Present")
+    _ = scene.upload(keeper, "honest", "history", "Past")
+    expect scene.enlarge(ann, id, 6).text_at("error") == "nothing_to_add"
+
+    stock(keeper, 1, 1, "biology")
+    second = scene.enlarge(ann, id, 6)
+    expect second.int_at("drawn") == 2 and second.int_at("gaps") == 1
+    expect second.int_at("groups.1.shortage.same_file") == 1
+      and second.int_at("groups.1.shortage.over_cap") == 1
+
+    // Now history has both of its places, though one is a gap and another article is left.
+    _ = scene.upload(keeper, "spare", "history", "Past")
+    third = scene.enlarge(ann, id, 6, journal_cap: 9)
+    expect third.json_at("groups.1") == `{"name":"hist","places":2,"drawn":2}`
+    expect checksums(third).starts_with("# withdrawn: ") and third.int_at("drawn") == 3
+  })
+}
+
+test "only its owner enlarges a sample, and it never shrinks" {
+  with_server(() => {
+    (keeper, ann) = (admin(), sign_up("ann"))
+    id = ask(ann, 4, journal_cap: 2).text_at("sample")
+    expect scene.enlarge(keeper, id, 5).status() == 403
+    expect scene.enlarge(ann, "other", 5).status() == 404
+    expect scene.enlarge(ann, id, 3).text_at("error") == "cannot_shrink"
+    expect scene.enlarge(ann, id, 5, journal_cap: 1).text_at("error") == "cannot_shrink"
+
+    keyed = ann.with_header("idempotency-key", "k")
+    second = scene.enlarge(keyed, id, 5)
+    for size in 6..=103 { expect scene.enlarge(ann, id, size).status() == 201 }
+    expect scene.enlarge(ann, id, 104).text_at("error") == "too_many_versions"
+    expect scene.enlarge(keyed, id, 5).body == second.body
+  })
+}
+
+test "enlargements and a withdrawal at the same time lose nothing and repeat nothing" {
+  with_server(() => {
+    (keeper, ann) = (admin(), sign_up("ann"))
+    stock(keeper, 1, 6, "biology")
+    small = ask(ann, 1)
+    id = small.text_at("sample")
+    first = ann.get("{scene.path_of(small)}/manifest").int_at("entries.0.article.id")
+
+    replies = simulate(only: [], () => tasks.map_index(4, n => {
+      if n == 0 { scene.withdraw(keeper, first) } else { scene.enlarge(ann, id, 3 * n) }
+    }))
+
+    expect replies[0].status() == 200 and replies[1..].all(it => it.status() is 201 | 409)
+    saved = replies[1..].filter(it => it.status() == 201).sorted_by(it => it.int_at("version"))
+    expect saved.size > 0 and ann.get("/samples/{id}").int_at("versions.size") == 1 + saved.size
+    var earlier = checksums(small)
+    expect earlier.starts_with("# withdrawn: ")
+    for version in saved {
+      files = checksums(version)
+      expect files.starts_with(earlier) and files.lines().size == version.int_at("size") * 2 / 3
+      earlier = files
+    }
   })
 }

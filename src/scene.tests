@@ -70,3 +70,14 @@ pub fn ask(
 pub fn path_of(version: Reply) -> Text {
   "/samples/{version.text_at("sample")}/versions/{version.int_at("version")}"
 }
+
+pub fn enlarge(researcher: TestClient, id: Str, size: Int, journal_cap: Int? = none) -> Reply {
+  var body = json.object().put("size", size)
+  if journal_cap is some(cap) { body = body.put("journal_cap", cap) }
+  researcher.post("/samples/{id}/versions", body.finish())
+}
+
+// The checksums of the version that a reply shows.
+pub fn checksums(version: Reply, query: Str = "") -> Text {
+  anonymous().get("{path_of(version)}/checksums?{query}").body
+}

@@ -63,6 +63,21 @@ pub State is saved_state.Stored {
 
     tx.guard_rule("only its owner changes a sample", by_owner)
 
+    only_grows = samples.all_changes(before.samples, (_, was, now) => {
+      later = now else return false
+      earlier = was else return true
+      later.contains(earlier)
+    })
+
+    tx.guard_rule("a sample only grows", only_grows)
+
+    no_repeats = samples.all_changes(before.samples, (_, _, now) => {
+      sample = now else return true
+      Set.of(sample.picks.map(pick => pick.sha256[..])).size == sample.picks.size
+    })
+
+    tx.guard_rule("no file is in a sample twice", no_repeats)
+
     within_quota = samples.all_changes(before.samples, (_, _, _) => {
       samples.count_by(it => it.owner, tx.user_id) <= max_samples_per_member
         and samples.sum_by(it => it.owner, tx.user_id) <= max_picks_per_member

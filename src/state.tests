@@ -1,5 +1,6 @@
 // These tests break each rule in `State.rules` on purpose. The routes never do, so nothing else
 // would notice if a rule were weakened or removed.
+import ./draw { Pick }
 import ./made_up
 
 // Article 1 is available, article 2 was withdrawn, and Ann has a sample of both.
@@ -73,4 +74,21 @@ test "a member keeps within their quota" {
   refusal = "You may keep 1,000 samples, with 2,000,000 articles between them."
   expect broken_by_adding(1_000, 1) == "" and broken_by_adding(1_001, 1) == refusal
   expect broken_by_adding(21, 100_000) == refusal
+}
+
+test "a sample only grows" {
+  rule = "a sample only grows"
+  expect broken_by_editing("ann", sample => sample.picks[1] = made_up.pick(3)) == rule
+  expect broken_by_editing("ann", sample => sample.picks.reverse()) == rule
+  expect broken_by_editing("ann", sample => sample.picks.truncate(1)) == rule
+  expect broken_by_editing("ann", sample => sample.versions[0].outcome.fingerprint = "x") == rule
+  expect broken_by_editing("ann", sample => sample.recipe.seed = "other") == rule
+  expect broken_by_editing("ann", sample => sample.title = "Other") == rule
+  expect broken_rule("ann", 0, state => state.samples.remove("s")) == rule
+}
+
+test "no file is in a sample twice" {
+  again = Pick { ..made_up.pick(1), article: 3 }
+  expect broken_by_editing("ann", sample => made_up.grow(edit sample, [again]))
+    == "no file is in a sample twice"
 }
