@@ -36,3 +36,4 @@
   that article isn't drawn into a sample that has the gap.
 - An enlargement at the same size fills empty places, and is refused if it can't fill any.
 - If two enlargements of a sample overlap, one may be refused with 409, and can be sent again.
+- A split covers every version of the sample, and gaps are dealt into portions like other picks.

@@ -10,7 +10,10 @@ import ./sample { Sample }
 import ./state { Articles }
 
 // `since` is a version that the reader already has, whose articles are left out.
-pub data Subset is http.Query { since: Int? = none }
+pub data Subset { since: Int? = none, portion: Text? = none }
+
+// An empty `portion` is refused, so that a script with an unset variable doesn't get every portion.
+pub Subset is http.Query { null_is_none = false }
 
 // Returns the positions in `sample.picks` that the reader asked for.
 pub fn positions(sample: Sample, number: Int, subset: Subset) -> List<Int> {
@@ -21,7 +24,14 @@ pub fn positions(sample: Sample, number: Int, subset: Subset) -> List<Int> {
     start = sample.versions[since - 1].outcome.drawn
   }
 
-  List.filled_by(end - start, offset => start + offset)
+  listed = List.filled_by(end - start, offset => start + offset)
+  name = subset.portion else return listed
+  split = sample.split
+    else fail error.bad_request("the sample hasn't been split", code: "no_such_portion")
+  portion = split.portions.find_where(it => it.name == name)
+    else fail error.bad_request("the sample has no such portion", code: "no_such_portion")
+
+  listed.filter(at => split.dealt[at] == portion)
 }
 
 fn article_of(articles: Articles, pick: Pick) -> Article {
@@ -33,7 +43,7 @@ pub fn count_gaps(articles: Articles, picks: [Pick]) -> Int {
 }
 
 // Positions are shown from 1.
-pub data Entry { position: Int, group: Text, article: ArticleView }
+pub data Entry { position: Int, group: Text, portion: Text?, article: ArticleView }
 
 pub data Page is Json { entries: List<Entry>, next: Int? }
 
@@ -45,6 +55,11 @@ pub fn page(articles: Articles, sample: Sample, listed: [Int], from: Int, limit:
     Entry {
       position: at + 1,
       group,
+      portion: if sample.split is some(split) {
+        split.portions[split.dealt[at]].name
+      } else {
+        none
+      },
       article: article_view(pick.article, article_of(articles, pick)),
     }
   })

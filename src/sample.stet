@@ -6,6 +6,7 @@ import ./draw { Pick }
 import ./pool { Pool }
 import ./recipe { Recipe }
 import ./shortage { Drawn, Shortage }
+import ./split { Portions, Split }
 
 pub type SampleSize = Int where 1 <= it <= apportion.max_places
 pub type JournalCap = Int where 1 <= it <= apportion.max_places
@@ -31,6 +32,7 @@ pub data Sample {
   recipe: Recipe,
   versions: List<Version> = [],
   picks: List<Pick> = [],
+  split: Split? = none,
 }
 
 // Versions are numbered from 1.
@@ -48,6 +50,12 @@ pub fn Sample.contains(self, earlier: Sample) -> Bool {
     and @recipe == earlier.recipe
     and @versions.starts_with(earlier.versions)
     and @picks.starts_with(earlier.picks)
+    and @keeps_split_of(earlier)
+}
+
+fn Sample.keeps_split_of(self, earlier: Sample) -> Bool {
+  was = earlier.split else return true
+  @split is some(now) and now.portions == was.portions and now.dealt.starts_with(was.dealt)
 }
 
 // A version that has been drawn but not saved. Drawing reads the whole corpus, which would hold up
@@ -84,6 +92,22 @@ pub fn Sample.add_version(edit self, draft: Draft, now: Moment) {
 
   @picks.extend(draft.added)
   @versions.push(Version { extent: draft.extent, outcome: draft.outcome, saved_at: now })
+  if edit @split is some(split) { split.deal(@picks) }
+}
+
+// Returns false if it has already been split another way, since a file would then be in different
+// portions.
+pub fn Sample.split_into(edit self, portions: Portions) -> Bool {
+  claim @contains(old self) and @picks == old @picks
+  claim result == (@split is some(now) and now.portions == portions)
+  claim if old @split is none { result }
+
+  if @split is some(existing) { return existing.portions == portions }
+
+  var split = Split { portions }
+  split.deal(@picks)
+  @split = split
+  true
 }
 
 // The SHA-256 of the files' own, one to a line, in the order that they were drawn.

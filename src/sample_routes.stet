@@ -10,6 +10,7 @@ import ./pool
 import ./recipe { Criteria, Groups, Recipe }
 import ./sample { Draft, Extent, JournalCap, Sample, SampleSize }
 import ./sample_views { SampleView, sample_view, version_view }
+import ./split { Portions }
 import ./state { State, database }
 
 const max_versions = 100
@@ -20,6 +21,7 @@ const drawing = http.Options { time_limit: 5m, memory: 4 << 30, cpu: 2s }
 
 pub fn add_routes(edit router: http.Router<Text>) {
   router.read("GET /samples", list_own)
+  router.write("PUT /samples/:id/split", split_sample)
   router.with(drawing, group => {
     group.write("POST /samples", create)
     group.write("POST /samples/:id/versions", enlarge)
@@ -125,6 +127,21 @@ fn check_follows(sample: Sample, draft: Draft) {
   if draft.number > max_versions {
     fail error.conflict("a sample may have {max_versions} versions", code: "too_many_versions")
   }
+}
+
+data NewSplit is Json { portions: Portions }
+
+fn split_sample(caller: SignedIn<Text>, request: Request, id: Str, new: NewSplit) -> Response {
+  database.write(request, caller, (state, tx) => {
+    var sample = own_sample(state, tx.user_id, id)
+    if not sample.split_into(new.portions) {
+      fail error.conflict("the sample has already been split another way", code: "already_split")
+    }
+
+    view = version_view(state.articles, id, sample, sample.versions.size)
+    state.samples.put(id, sample)
+    http.json_of(200, view)
+  })
 }
 
 fn own_sample(state: State, member: Str, id: Str) -> Sample {

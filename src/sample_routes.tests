@@ -154,3 +154,47 @@ test "enlargements and a withdrawal at the same time lose nothing and repeat not
     }
   })
 }
+
+test "each file is in one portion, and stays there through a withdrawal and an enlargement" {
+  with_server(() => {
+    (keeper, ann) = (admin(), sign_up("ann"))
+    stock(keeper, 1, 8, "biology")
+    stock(keeper, 9, 12, "history")
+    id = ask(ann, 6).text_at("sample")
+    small = scene.split_in_two(ann, id)
+    expect small.int_at("portions.0.drawn") == 2 and small.int_at("portions.1.drawn") == 4
+    (pilot, rest) = (checksums(small, "portion=pilot"), checksums(small, "portion=main"))
+
+    listed = ann.get("{scene.path_of(small)}/manifest?portion=pilot")
+    expect listed.text_at("entries.0.portion") == "pilot"
+    _ = scene.withdraw(keeper, listed.int_at("entries.0.article.id"))
+    large = scene.enlarge(ann, id, 9)
+    expect large.int_at("portions.0.drawn") == 3 and large.int_at("portions.1.drawn") == 6
+
+    (large_pilot, large_rest) =
+      (checksums(large, "portion=pilot"), checksums(large, "portion=main"))
+    expect large_pilot == "# withdrawn: " + pilot + checksums(large, "portion=pilot&since=1")
+    expect large_rest.starts_with(rest)
+    expect (large_pilot + large_rest).lines().sorted() == checksums(large).lines().sorted()
+
+    // A colleague who draws it again at its final size gets the same portions.
+    again = scene.split_in_two(keeper, ask(keeper, 9, edition: 12).text_at("sample"))
+    expect checksums(again, "portion=pilot") == large_pilot
+  })
+}
+
+test "a sample is split just one way, by its owner" {
+  with_server(() => {
+    (keeper, ann) = (admin(), sign_up("ann"))
+    saved = ask(ann, 3)
+    (id, path) = (saved.text_at("sample"), "{scene.path_of(saved)}/checksums")
+    expect ann.get("{path}?portion=pilot").status() == 400
+    expect scene.split_in_two(keeper, id).status() == 403
+    expect scene.split_in_two(ann, id, "pilot").status() == 400
+
+    for _ in 0..2 { expect scene.split_in_two(ann, id).status() == 200 }
+    expect scene.split_in_two(ann, id, "other").text_at("error") == "already_split"
+    expect ann.get("{path}?portion=pilot").status() == 200
+    for name in ["other", ""] { expect ann.get("{path}?portion={name}").status() == 400 }
+  })
+}

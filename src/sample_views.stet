@@ -5,6 +5,7 @@ import ./manifest
 import ./recipe { Recipe }
 import ./sample { GroupOutcome, Outcome, Sample }
 import ./shortage { Shortage }
+import ./split { Split }
 import ./state { Articles }
 
 pub data VersionSummary { version: Int, size: Int, drawn: Int, fingerprint: Text }
@@ -28,6 +29,8 @@ pub fn sample_view(id: Str, sample: Sample) -> SampleView {
 
 pub data GroupView { name: Text, places: Int, drawn: Int, explanation: Text?, shortage: Shortage? }
 
+pub data PortionView { name: Text, share: Int, drawn: Int }
+
 pub data VersionView is Json {
   sample: Text,
   version: Int,
@@ -39,6 +42,7 @@ pub data VersionView is Json {
   gaps: Int,  // How many of those drawn have been withdrawn by now.
   fingerprint: Text,
   groups: List<GroupView>,
+  portions: List<PortionView>?,
 }
 
 pub fn version_view(articles: Articles, id: Str, sample: Sample, number: Int) -> VersionView {
@@ -61,5 +65,14 @@ pub fn version_view(articles: Articles, id: Str, sample: Sample, number: Int) ->
     gaps: manifest.count_gaps(articles, sample.picks[..outcome.drawn]),
     fingerprint: outcome.fingerprint,
     groups,
+    portions: if sample.split is some(split) { portion_views(split, outcome.drawn) } else { none },
   }
+}
+
+fn portion_views(split: Split, drawn: Size) -> List<PortionView> {
+  List.filled_by(split.portions.size, at => PortionView {
+    name: split.portions[at].name,
+    share: split.portions[at].share,
+    drawn: split.dealt[..drawn].count(portion => portion == at),
+  })
 }

@@ -3,6 +3,7 @@ import json
 import server/scenarios { Reply, TestClient, anonymous, as_user }
 import ./main
 import ./recipe { Criteria, Group }
+import ./split { Portion }
 
 pub fn with_server(scene: fn()) {
   scenarios.run(main.main, settings: ["ADMIN_NAME=keeper", "ADMIN_PASSWORD=keeper password"], scene)
@@ -80,4 +81,9 @@ pub fn enlarge(researcher: TestClient, id: Str, size: Int, journal_cap: Int? = n
 // The checksums of the version that a reply shows.
 pub fn checksums(version: Reply, query: Str = "") -> Text {
   anonymous().get("{path_of(version)}/checksums?{query}").body
+}
+
+pub fn split_in_two(researcher: TestClient, id: Str, second_name: Str = "main") -> Reply {
+  portions = [Portion { name: "pilot", share: 1 }, Portion { name: second_name, share: 2 }]
+  researcher.put("/samples/{id}/split", json.object().put("portions", portions).finish())
 }

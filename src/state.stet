@@ -78,6 +78,14 @@ pub State is saved_state.Stored {
 
     tx.guard_rule("no file is in a sample twice", no_repeats)
 
+    all_dealt = samples.all_changes(before.samples, (_, _, now) => {
+      sample = now else return true
+      split = sample.split else return true
+      split.dealt.size == sample.picks.size and split.dealt.all(at => 0 <= at < split.portions.size)
+    })
+
+    tx.guard_rule("each pick of a split sample is in one portion", all_dealt)
+
     within_quota = samples.all_changes(before.samples, (_, _, _) => {
       samples.count_by(it => it.owner, tx.user_id) <= max_samples_per_member
         and samples.sum_by(it => it.owner, tx.user_id) <= max_picks_per_member

@@ -2,13 +2,19 @@
 // would notice if a rule were weakened or removed.
 import ./draw { Pick }
 import ./made_up
+import ./split { Portion, Split }
+
+fn halves(dealt: [Int]) -> Split {
+  Split { portions: [Portion { name: "a", share: 1 }, Portion { name: "b", share: 1 }], dealt }
+}
 
 // Article 1 is available, article 2 was withdrawn, and Ann has a sample of both.
 fn starting_state() -> State {
   var state = State { edition: 3 }
   state.articles.insert(1, made_up.article("a"))
   state.articles.insert(2, Article { ..made_up.article("b"), status: made_up.withdrawn_in(3) })
-  state.samples.insert("s", made_up.sample_of("ann", [made_up.pick(1), made_up.pick(2)]))
+  sample = made_up.sample_of("ann", [made_up.pick(1), made_up.pick(2)])
+  state.samples.insert("s", Sample { ..sample, split: halves([0, 1]) })
   state
 }
 
@@ -84,6 +90,8 @@ test "a sample only grows" {
   expect broken_by_editing("ann", sample => sample.versions[0].outcome.fingerprint = "x") == rule
   expect broken_by_editing("ann", sample => sample.recipe.seed = "other") == rule
   expect broken_by_editing("ann", sample => sample.title = "Other") == rule
+  expect broken_by_editing("ann", sample => sample.split = halves([1, 0])) == rule
+  expect broken_by_editing("ann", sample => sample.split = none) == rule
   expect broken_rule("ann", 0, state => state.samples.remove("s")) == rule
 }
 
@@ -91,4 +99,14 @@ test "no file is in a sample twice" {
   again = Pick { ..made_up.pick(1), article: 3 }
   expect broken_by_editing("ann", sample => made_up.grow(edit sample, [again]))
     == "no file is in a sample twice"
+}
+
+test "each pick of a split sample is in one portion" {
+  dealt: List<Int> = each([0, 1], [0, 1, 2])
+  broken = broken_by_editing("ann", sample => {
+    sample.picks.push(made_up.pick(3))
+    sample.split = halves(dealt)
+  })
+
+  expect broken == "each pick of a split sample is in one portion"
 }
