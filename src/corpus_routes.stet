@@ -8,6 +8,7 @@ import server/verbs { Verbs }
 import ./article {
   Article, Description, Extension, Facets, Label, Line, Withdrawal, Year, label_key,
 }
+import ./census { Census }
 import ./state { database }
 
 const max_file_bytes = 100 << 20
@@ -19,6 +20,7 @@ pub fn add_routes(edit router: http.Router<Text>) {
   router.read("GET /articles", list)
   router.read("GET /articles/:id", show)
   router.stream("GET /files/:name", download)
+  router.with(http.Options { time_limit: 1m }, group => group.read("GET /corpus", show_census))
 }
 
 // It has either a `file` to download, or `withdrawn`.
@@ -133,6 +135,10 @@ fn list(_: SignedIn<Text>, request: Request, paging: Paging) -> ArticlePage {
 
 fn show(_: SignedIn<Text>, id: Int) -> ArticleView {
   article_view(id, error.found(database.state().articles.get(id)))
+}
+
+fn show_census(_: SignedIn<Text>, request: Request) -> Census {
+  database.read(request, state => Census(state))
 }
 
 // Files go by name, and not by id, so that a client saves each under the name in its URL.

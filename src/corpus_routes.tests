@@ -103,3 +103,15 @@ test "a withdrawn article's file can be uploaded again, as a new article" {
     expect keeper.get("/files/1.pdf").status() == 410 and keeper.get("/files/3.pdf").body == "abc"
   })
 }
+
+test "the census counts the available articles under each label" {
+  with_server(() => {
+    keeper = admin()
+    scene.stock(keeper, 1, 3, "biology")
+    _ = scene.upload(keeper, "abc", "History", terms: "cc0")
+    _ = scene.withdraw(keeper, 1)
+    expect sign_up("ann").get("/corpus").body
+      == `{"edition":5,"articles":3,"withdrawn":1,`
+        + `"fields":{"biology":2,"history":1},"languages":{"en":3},"terms":{"cc-by":2,"cc0":1},"years":{"2020":3}}`
+  })
+}
