@@ -1,0 +1,95 @@
+// Tests of the whole server: against crashes, strangers and generated requests.
+import tasks
+import server/access_test { Customer }
+import server/request_search
+import server/scenarios { Reply, TestClient }
+import ./scene { admin, ask, checksums, sign_up, stock, with_server }
+
+with scenarios
+
+fn keyed(client: TestClient, key: Str) -> TestClient { client.with_header("idempotency-key", key) }
+
+test "whatever fails, an upload and a withdrawal are each saved once, with the whole file" {
+  with_server(() => {
+    keeper = admin()
+    stock(keeper, 1, 1, "biology")
+    tried = simulate(() => [scene.upload(keyed(keeper, "up"), "abc"), scene.withdraw(keeper, 1)])
+    if tried[0].end is :status(201) { expect keeper.get("/files/2.pdf").body == "abc" }
+    if tried[1].end is :status(200) { expect keeper.get("/files/1.pdf").status() == 410 }
+
+    saved = scene.upload(keyed(keeper, "up"), "abc")
+    expect keeper.get("/files/{saved.text_at("file")}").body == "abc"
+    expect scene.withdraw(keeper, 1).status() == 200
+    expect keeper.get("/corpus").int_at("edition") == 3
+  })
+}
+
+test "whatever fails, a sample that was acknowledged is kept, and a retry saves nothing twice" {
+  with_server(() => {
+    (keeper, ann) = (admin(), sign_up("ann"))
+    stock(keeper, 1, 4, "biology")
+    id = ask(ann, 3).text_at("sample")
+    tried = simulate(() => tasks.map_index(3, n => change_samples(ann, id, n)))
+    if tried[0].end is :status(201) { expect ann.get(scene.path_of(tried[0])).status() == 200 }
+    if tried[1].end is :status(201) { expect ann.get("/samples/{id}").int_at("versions.size") == 2 }
+    if tried[2].end is :status(200) { expect ann.get("/samples/{id}/versions/1").contains("pilot") }
+
+    expect [0, 1, 2].map(n => change_samples(ann, id, n).status()) == [201, 201, 200]
+    own = ann.get("/samples")
+    expect own.int_at("samples.size") == 2 and own.int_at("samples.0.versions.size") == 2
+    second = ann.get("/samples/{id}/versions/2")
+    expect second.int_at("portions.0.drawn") == 1 and second.int_at("portions.1.drawn") == 3
+  })
+}
+
+fn change_samples(owner: TestClient, id: Str, step: Int) -> Reply {
+  match step {
+    0 => ask(keyed(owner, "ask"), 2)
+    1 => scene.enlarge(keyed(owner, "enlarge"), id, 6)
+    else => scene.split_in_two(owner, id)
+  }
+}
+
+// The corpus belongs to neither customer. If a customer's set-up uploaded an article, the access
+// test would take any sample that drew it for that customer's.
+fn with_corpus(steps: fn()) {
+  with_server(() => {
+    stock(admin(), 1, 3, "biology")
+    steps()
+  })
+}
+
+fn set_up_customer(name: Str) -> Customer {
+  (keeper, owner) = (admin(), sign_up(name))
+  _ = owner.get("/files/1.pdf")
+
+  id = ask(owner, 3).text_at("sample")
+  _ = scene.split_in_two(owner, id)
+  larger = owner.post("/samples/{id}/versions", `{"size":6,"journal_cap":200,"edition":3}`)
+  _ = checksums(larger, "portion=main&since=1")
+  Customer { people: [owner], staff: [keeper], staff_only: ["POST /articles/*", "/curators/*"] }
+}
+
+test "one researcher can't change or list another's samples, or act as a curator" {
+  set_time_limit(5m)
+  access_test.run(with_corpus, set_up_customer, [
+    :shared("GET /articles/*"),
+    :shared("GET /files/*"),
+    :shared("GET /corpus"),
+    :untested("POST /articles"),  // corpus_routes.tests tries it as each kind of caller.
+    :shared("GET /samples/:id/*"),
+  ])
+}
+
+fn set_up_with_curating(name: Str) -> Customer {
+  (customer, keeper) = (set_up_customer(name), admin())
+  _ = keeper.put("/curators/{name}", "")
+  _ = keeper.delete("/curators/{name}")
+  _ = scene.withdraw(keeper, scene.upload(keeper, "lost by {name}").int_at("id"))
+  _ = scene.upload(keeper, "kept by {name}")
+  customer
+}
+
+test "no sequence of requests breaks a rule" (seed: request_search.Seed) {
+  request_search.run(with_corpus, seed, set_up_with_curating)
+}
