@@ -27,12 +27,12 @@ pub fn label_key(label: Str) -> Text { unicode.name_key(label) }
 // What researchers select by. The texts are from `label_key`.
 pub data Facets { field: Text, year: Year, language: Text, terms: Text }
 
-// This never changes once it's saved, since samples were drawn by it. `journal_key` is saved too,
-// so that a later version of Unicode can't change a draw.
+// This never changes once it's saved, since samples were drawn by it. `journal_id` is the id of the
+// journal's first article, and is the same however the name is spelled.
 pub data Description {
   title: Text,
   journal: Text,
-  journal_key: Text,
+  journal_id: Int,
   facets: Facets,
   extension: Text,
   sha256: Text,

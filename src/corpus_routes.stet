@@ -61,11 +61,11 @@ data NewArticle is http.Query {
   extension: Extension = "pdf",
 }
 
-fn NewArticle.describe(self, file: attachments.File) -> Description {
+fn NewArticle.describe(self, file: attachments.File, journal_id: Int) -> Description {
   Description {
     title: @title,
     journal: @journal,
-    journal_key: label_key(@journal),
+    journal_id,
     facets: Facets {
       field: label_key(@field),
       year: @year,
@@ -94,8 +94,12 @@ fn upload(curator: Staff<Text>, edit out: http.Stream, request: Request, new: Ne
         fail error.conflict("article {id} already has this file", code: "duplicate_file")
       }
 
-      article = Article { description: new.describe(file), status: :available(file) }
       state.edition += 1
+      journal = label_key(new.journal)
+      journal_id = state.journal_ids.get(journal) else state.edition
+      state.journal_ids.put(journal, journal_id)
+
+      article = Article { description: new.describe(file, journal_id), status: :available(file) }
       state.articles.insert(state.edition, article)
       Created(article_view(state.edition, article)).respond()
     },

@@ -1,8 +1,8 @@
 // Fills places with articles. It knows nothing of withdrawals, so a pick whose article was
 // withdrawn holds its place, and counts toward its journal's cap, like any other.
 
-// `journal` is the journal's key, and `group` is a position in the recipe's groups.
-pub data Pick { article: Int, sha256: Text, journal: Text, group: Int }
+// `journal` is the journal's id, and `group` is a position in the recipe's groups.
+pub data Pick { article: Int, sha256: Text, journal: Int, group: Int }
 
 // Returns `held`, followed by picks for the places in `order` that it doesn't fill. Each place goes
 // to the first article in its group's queue whose file is new and whose journal has room, or else
@@ -16,7 +16,7 @@ pub fn draw(held: [Pick], queues: [List<Pick>], order: [Int], journal_cap: Int) 
 
   claim result.starts_with(held)
   claim has_no_file_twice(result)
-  claim every journal: Text { from_journal(result, journal) <= journal_cap }
+  claim every journal: Int { from_journal(result, journal) <= journal_cap }
   claim every at in held.size..result.size { queues[result[at].group].has(result[at]) }
 
   // No group takes another's places.
@@ -73,7 +73,7 @@ pub spec fn has_no_file_twice(picks: [Pick]) -> Bool {
   }
 }
 
-pub spec fn from_journal(picks: [Pick], journal: Str) -> Int {
+pub spec fn from_journal(picks: [Pick], journal: Int) -> Int {
   picks.count(pick => pick.journal == journal)
 }
 
@@ -89,14 +89,14 @@ type Selection {
   journal_cap: Int,
   picks: List<Pick> = [],
   files: Set<Text> = Set(),
-  per_journal: Map<Text, Int> = Map(),
+  per_journal: Map<Int, Int> = Map(),
 }
   claim has_no_file_twice(@picks)
   claim every pick in @picks { @files.has(pick.sha256) }
   claim every file in @files {
     any pick in @picks { pick.sha256 == file }
   }
-  claim every journal: Text {
+  claim every journal: Int {
     (@per_journal.get(journal) else 0) == from_journal(@picks, journal) <= @journal_cap
   }
 

@@ -10,7 +10,7 @@ data Upload { file: Count, journal: Few, group: Few }
 fn queues_of(uploads: [Upload]) -> List<List<Pick>> {
   var queues = List.filled(3, List<Pick>())
   for article, Upload { file, journal, group } in uploads {
-    queues[group].push(Pick { article, sha256: "file {file}", journal: "journal {journal}", group })
+    queues[group].push(Pick { article, sha256: "file {file}", journal, group })
   }
 
   queues

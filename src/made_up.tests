@@ -5,12 +5,12 @@ import ./draw { Pick }
 import ./recipe { Criteria, Group, Recipe }
 import ./sample { Draft, Extent, Outcome, Sample }
 
-pub fn article(contents: Str, field: Str = "biology", journal: Str = "cell") -> Article {
+pub fn article(contents: Str, field: Str = "biology") -> Article {
   file = attachments.fake_file(contents)
   description = Description {
     title: contents,
-    journal,
-    journal_key: journal,
+    journal: "Cell",
+    journal_id: 1,
     facets: Facets { field, year: 2020, language: "en", terms: "cc-by" },
     extension: "pdf",
     sha256: file.sha256,
@@ -25,7 +25,7 @@ pub fn withdrawn_in(edition: Int) -> Status {
 }
 
 pub fn pick(id: Int, group: Int = 0) -> Pick {
-  Pick { article: id, sha256: "file {id}", journal: "journal {id}", group }
+  Pick { article: id, sha256: "file {id}", journal: id, group }
 }
 
 // Adds a version with these picks, and no check of them.

@@ -34,12 +34,12 @@ pub fn positions(sample: Sample, number: Int, subset: Subset) -> List<Int> {
   listed.filter(at => split.dealt[at] == portion)
 }
 
-fn article_of(articles: Articles, pick: Pick) -> Article {
-  articles.get(pick.article) else panic("articles are never removed")
+pub fn article_at(articles: Articles, id: Int) -> Article {
+  articles.get(id) else panic("articles are never removed")
 }
 
 pub fn count_gaps(articles: Articles, picks: [Pick]) -> Int {
-  picks.count(pick => article_of(articles, pick).status is :withdrawn(_))
+  picks.count(pick => article_at(articles, pick.article).status is :withdrawn(_))
 }
 
 // Positions are shown from 1.
@@ -60,7 +60,7 @@ pub fn page(articles: Articles, sample: Sample, listed: [Int], from: Int, limit:
       } else {
         none
       },
-      article: article_view(pick.article, article_of(articles, pick)),
+      article: article_view(pick.article, article_at(articles, pick.article)),
     }
   })
 
@@ -72,7 +72,7 @@ pub fn checksums(articles: Articles, sample: Sample, listed: [Int]) -> Text {
   var text = ""
   for at in listed {
     pick = sample.picks[at]
-    article = article_of(articles, pick)
+    article = article_at(articles, pick.article)
     if article.status is :withdrawn(_) { text.add("# withdrawn: ") }
     text.add("{pick.sha256}  {article.file_name(pick.article)}\n")
   }

@@ -22,7 +22,7 @@ pub fn gather(articles: Articles, recipe: Recipe, edition: Int) -> List<Pool> {
     } else if article.is_withdrawn_by(edition) {
       pool.withdrawn.push(row.key())
     } else {
-      journal = description.journal_key
+      journal = description.journal_id
       pool.queue.push(Pick { article: row.key(), sha256: description.sha256, journal, group })
     }
   }

@@ -64,7 +64,7 @@ pub data Draft { number: Int, extent: Extent, outcome: Outcome, added: List<Pick
 
 pub fn Sample.draft(self, pools: [Pool], extent: Extent) -> Draft {
   claim draw.has_no_file_twice(@picks + result.added)
-  claim every journal: Text {
+  claim every journal: Int {
     draw.from_journal(@picks + result.added, journal) <= extent.journal_cap
   }
 

@@ -17,14 +17,14 @@ const max_versions = 100
 
 // A draw holds every article that matches in memory, so few run at once, and each may use a lot.
 const max_draws_at_once = 2
-const drawing = http.Options { time_limit: 5m, memory: 4 << 30, cpu: 2s }
+const large_work = http.Options { time_limit: 5m, memory: 4 << 30, cpu: 2s }
 
 pub fn add_routes(edit router: http.Router<Text>) {
   router.read("GET /samples", list_own)
-  router.write("PUT /samples/:id/split", split_sample)
-  router.with(drawing, group => {
+  router.with(large_work, group => {
     group.write("POST /samples", create)
     group.write("POST /samples/:id/versions", enlarge)
+    group.write("PUT /samples/:id/split", split_sample)
   })
 }
 

@@ -64,9 +64,11 @@ test "a shortage is explained, and no other group takes the empty places" {
     expect short.json_at("groups.0") == `{"name":"bio","places":6,"drawn":6}`
     expect short.json_at("groups.1.shortage")
       == `{"empty_places":2,"excluded":1,"withdrawn":1,"same_file":0,`
-        + `"over_cap":2,"capped_journals":[{"journal":"past","passed_over":2}]}`
+        + `"over_cap":2,"capped_journals":[{"journal":"Past","passed_over":2}],`
+        + `"explanation":"2 places are empty. This group's other articles can't be drawn: `
+        + `2 from journals that have reached the cap, 1 outside the criteria in \"only\", 1 withdrawn."}`
 
-    expect ask(ann, 3, edition: 9).text_at("groups.1.explanation")
+    expect ask(ann, 3, edition: 9).text_at("groups.1.shortage.explanation")
       == "1 place is empty. The corpus has no other articles in this group."
   })
 }

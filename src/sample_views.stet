@@ -27,7 +27,38 @@ pub fn sample_view(id: Str, sample: Sample) -> SampleView {
   SampleView { id, title: sample.title, recipe: sample.recipe, versions }
 }
 
-pub data GroupView { name: Text, places: Int, drawn: Int, explanation: Text?, shortage: Shortage? }
+pub data JournalView { journal: Text, passed_over: Int }
+
+pub data ShortageView {
+  empty_places: Int,
+  excluded: Int,
+  withdrawn: Int,
+  same_file: Int,
+  over_cap: Int,
+  capped_journals: List<JournalView>,
+  explanation: Text,
+}
+
+fn shortage_view(articles: Articles, shortage: Shortage) -> ShortageView {
+  Shortage { empty_places, excluded, withdrawn, same_file, over_cap, .. } = shortage
+  capped_journals = shortage.capped_journals.map(capped => JournalView {
+    journal: manifest.article_at(articles, capped.journal).description.journal,
+    passed_over: capped.passed_over,
+  })
+
+  explanation = shortage.sentence()
+  ShortageView {
+    explanation,
+    empty_places,
+    excluded,
+    withdrawn,
+    same_file,
+    over_cap,
+    capped_journals,
+  }
+}
+
+pub data GroupView { name: Text, places: Int, drawn: Int, shortage: ShortageView? }
 
 pub data PortionView { name: Text, share: Int, drawn: Int }
 
@@ -50,8 +81,8 @@ pub fn version_view(articles: Articles, id: Str, sample: Sample, number: Int) ->
   (extent, outcome) = (version.extent, version.outcome)
   groups = List.filled_by(outcome.groups.size, at => {
     GroupOutcome { places, drawn, shortage } = outcome.groups[at]
-    explanation = shortage.map(it => it.sentence())
-    GroupView { name: sample.recipe.groups[at].name, places, drawn, explanation, shortage }
+    name = sample.recipe.groups[at].name
+    GroupView { name, places, drawn, shortage: shortage.map(it => shortage_view(articles, it)) }
   })
 
   VersionView {

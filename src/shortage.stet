@@ -1,16 +1,15 @@
 // Says why a group has fewer articles than places.
-import json { Json }
 import ./draw { Pick }
 import ./pool { Pool }
 
-pub data CappedJournal { journal: Text, passed_over: Int }
+pub data CappedJournal { journal: Int, passed_over: Int }
 
 // The other counts cover every article of the group in that edition which isn't in the sample.
 // - `excluded` didn't meet the sample's `only`.
 // - `withdrawn` had been withdrawn.
 // - `same_file` have a file that the sample already has, under another article.
 // - `over_cap` are from journals that had reached the cap, and `capped_journals` has the largest.
-pub data Shortage is Json {
+pub data Shortage {
   empty_places: Int,
   excluded: Int,
   withdrawn: Int,
@@ -34,14 +33,14 @@ pub fn Drawn.new(picks: [Pick]) -> Drawn {
 // `draw` only leaves a place empty once each article in the queue is barred by its file or by its
 // journal. So one whose file is new is over the cap.
 pub fn explain(pool: Pool, drawn: Drawn, empty_places: Int) -> Shortage {
-  var same_file = 0, passed_over = Map<Text, Int>()
+  var same_file = 0, passed_over = Map<Int, Int>()
   for pick in pool.queue {
     if drawn.articles.has(pick.article) { continue }
     if drawn.files.has(pick.sha256) { same_file += 1 } else { passed_over.increment(pick.journal) }
   }
 
   var journals = passed_over.map((journal, count) => CappedJournal { journal, passed_over: count })
-  journals.sort_by(it => (-it.passed_over, it.journal[..]))
+  journals.sort_by(it => (-it.passed_over, it.journal))
   Shortage {
     empty_places,
     excluded: pool.excluded,

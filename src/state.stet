@@ -32,6 +32,7 @@ pub type Articles = store.Table<Int, Article, store.InMemory, ArticleIndexes>
 pub type State {
   pub edition: Int = 0,
   pub articles: Articles = store.Table(),
+  pub journal_ids: store.Table<Text, Int> = store.Table(),  // by the name's `label_key`
   pub samples: store.Table<Text, Sample, store.InMemory, SampleIndexes> = store.Table(),
 }
 
@@ -45,7 +46,7 @@ pub State is saved_state.Stored {
 
   fn rules(before: State, after: State, edit tx: Tx) {
     // A new table won't compile until it's listed here.
-    State { edition, articles, samples } = after
+    State { edition, articles, journal_ids, samples } = after
 
     by_curator = articles.all_changes(before.articles, (_, _, _) => tx.role >= access.curator_role)
     tx.guard_rule("only curators change the corpus", by_curator)
@@ -57,6 +58,10 @@ pub State is saved_state.Stored {
       })
 
     tx.guard_rule("an earlier edition of the corpus never changes", keeps_history)
+    tx.guard_rule(
+      "a journal keeps its id",
+      journal_ids.all_old_rows(before.journal_ids, _ => false),
+    )
 
     by_owner = samples.all_old_rows(before.samples, sample => sample.owner == tx.user_id)
       and samples.all_new_values(before.samples, sample => sample.owner, id => id == tx.user_id)

@@ -13,6 +13,7 @@ fn starting_state() -> State {
   var state = State { edition: 3 }
   state.articles.insert(1, made_up.article("a"))
   state.articles.insert(2, Article { ..made_up.article("b"), status: made_up.withdrawn_in(3) })
+  state.journal_ids.insert("cell", 1)
   sample = made_up.sample_of("ann", [made_up.pick(1), made_up.pick(2)])
   state.samples.insert("s", Sample { ..sample, split: halves([0, 1]) })
   state
@@ -52,6 +53,12 @@ test "an earlier edition of the corpus never changes" {
   expect broken_by_putting(2, b) == rule
   expect broken_rule("cy", access.curator_role, state => state.articles.remove(1)) == rule
   expect broken_rule("cy", access.curator_role, state => state.edition -= 1) == rule
+}
+
+test "a journal keeps its id" {
+  expect broken_rule("cy", access.curator_role, state => state.journal_ids.put("cell", 1)) == ""
+  expect broken_rule("cy", access.curator_role, state => state.journal_ids.put("cell", 2))
+    == "a journal keeps its id"
 }
 
 fn broken_by_editing(user_id: Str, make_edit: fn(edit Sample)) -> Text {

@@ -54,14 +54,18 @@ class Client:
         return reply
 
     def upload(self, contents, field, journal):
-        query = dict(title=f"On {field} in {journal}", journal=journal, field=field, year=2020, language="en", terms="cc0")
+        query = dict(title=f"On {field}", journal=journal, field=field, year=2020, language="en", terms="cc0")
         return self.send("POST", "/articles?" + urllib.parse.urlencode(query), contents)
+
+
+def journal_of(n):
+    """A fifth of the articles are from one journal, so that it reaches the cap. Names are as long as allowed."""
+    return str(n % 997 if n % 1009 >= 200 else 0).ljust(200, "\N{OPEN BOOK}")
 
 
 def upload_range(token, numbers):
     client = Client(token)
-    # A fifth of the articles are from one journal, so that it reaches any cap.
-    return [client.upload(b"paper %d" % n, f"f{n % FIELDS}", f"j{n % 997 if n % 1009 >= 200 else 0}") for n in numbers]
+    return [client.upload(b"paper %d" % n, f"f{n % FIELDS}", journal_of(n)) for n in numbers]
 
 
 def place_order(shares, size):
