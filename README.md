@@ -1,3 +1,114 @@
 # Repeatable samples of a corpus
 
-An HTTP article store that serves balanced, citable samples of its collection. SPEC.md describes it.
+An HTTP article store. Curators upload articles, and researchers draw balanced samples that they can
+cite, enlarge, split into portions and download again. An enlarged sample contains the smaller one,
+no file is in it twice, and a withdrawn article stays in it as a named gap.
+
+## Running it
+
+    stet build
+    ADMIN_NAME=keeper ADMIN_PASSWORD='a long password' tmp/main
+
+It listens on 127.0.0.1:8080, and keeps its data in data/. `HOST`, `PORT` and `DATA` change those.
+The admin is a curator, and appoints others. Anyone may join as a researcher.
+
+## An example
+This needs curl and jq. A curator uploads twelve articles:
+
+```sh
+url=http://127.0.0.1:8080
+curator="Authorization: Bearer $(curl -s $url/login --json '{"name": "keeper", "password": "a long password"}' | jq -r .token)"
+for n in 1 2 3 4 5 6; do for field in biology history; do
+  echo "$field paper $n" | curl -s -H "$curator" --data-binary @- \
+    "$url/articles?title=Paper+$n&journal=$field+$((n % 2))&field=$field&year=2020&language=en&terms=cc-by&extension=txt"
+done; done
+```
+
+A researcher draws three, two parts biology to one part history, and splits them:
+
+```sh
+ann="Authorization: Bearer $(curl -s $url/join --json '{"name": "ann", "password": "her own password"}' | jq -r .token)"
+id=$(curl -s -H "$ann" $url/samples --json '{
+  "title": "Hedging in abstracts", "seed": "2027", "size": 3, "journal_cap": 2,
+  "only": {"languages": ["en"], "terms": ["cc-by", "cc0"], "from_year": 2015},
+  "groups": [{"name": "biology", "share": 2, "criteria": {"fields": ["biology"]}},
+             {"name": "history", "share": 1, "criteria": {"fields": ["history"]}}]}' | jq -r .sample)
+curl -s -H "$ann" -X PUT $url/samples/$id/split --json '{"portions": [{"name": "pilot", "share": 1}, {"name": "main", "share": 2}]}'
+```
+
+She enlarges it to nine. Biology has six places but only two journals, so the reply explains a
+shortage. Then she fetches the files that she doesn't have yet, and checks them all:
+
+```sh
+curl -s -H "$ann" $url/samples/$id/versions --json '{"size": 9}' | jq
+curl -s $url/samples/$id/versions/2/checksums > SHA256SUMS
+grep -v '^#' SHA256SUMS | while read -r sum name; do
+  [ -e "$name" ] || curl -sf --remove-on-error -H "$ann" -O "$url/files/$name"
+done
+sha256sum -c SHA256SUMS
+```
+
+## Routes
+| Route | Who | What it does |
+|-|-|-|
+| `POST /join`, `/login`, `/logout` | anyone | The first two take `name` and `password`, and return a bearer `token` |
+| `PUT`, `DELETE /curators/:name` | admin | Appoints or dismisses a curator |
+| `POST /articles` | curator | The body is the file. The query has `title`, `journal`, `field`, `year`, `language`, `terms` and `extension`, which is `pdf` by default |
+| `POST /articles/:id/withdraw` | curator | Takes a `reason` |
+| `GET /articles`, `/articles/:id` | member | Describes articles |
+| `GET /files/:name` | member | Downloads a file, or gives 410 if it was withdrawn |
+| `GET /corpus` | member | The latest edition, and counts by field, language, terms and year |
+| `POST /samples` | member | Draws and saves version 1. `only`, `criteria` and `edition` are optional |
+| `GET /samples` | member | Lists their own samples |
+| `POST /samples/:id/versions` | owner | Enlarges it to `size`, optionally with a higher `journal_cap`, or from an `edition` |
+| `PUT /samples/:id/split` | owner | Splits it into `portions`, once |
+| `GET /samples/:id` | anyone with the id | Its recipe and versions |
+| `GET /samples/:id/versions/:n` | the same | Its citation, groups, shortages, portions and count of gaps |
+| `GET /samples/:id/versions/:n/manifest` | the same | Its articles in order, including the gaps and their reasons |
+| `GET /samples/:id/versions/:n/checksums` | the same | The same list for `sha256sum -c`, with each gap as a comment |
+
+- `only` and `criteria` take `fields`, `languages`, `terms`, `from_year` and `to_year`.
+- A manifest or its checksums can be narrowed to `?portion=NAME`, or to what was added `?since=N`.
+- Lists come in pages. Pass a reply's `next` as `?from=`, and up to 1,000 as `?limit=`.
+- A write that's sent again with the same `Idempotency-Key` header is only done once.
+- A file may have 100 MiB. A sample may have 100,000 places, 200 groups, 20 portions and 100
+  versions. A member may keep 1,000 samples, with 2,000,000 articles between them.
+
+## How a sample is drawn
+1. Each upload or withdrawal makes a new **edition** of the corpus. A draw uses the latest, unless
+   it names another. An article that was withdrawn after that edition is drawn as a gap.
+2. Places go to the groups one at a time, by Balinski and Young's quota method. Place number p goes
+   to the group with the least (places held + 1) / share, among those that hold less than their exact
+   share of p. The earlier group wins a tie.
+3. A group's articles are queued by the SHA-256 of `SEED:FILE_SHA256`, lowest first.
+4. Each place that isn't already filled goes to the first article in its group's queue whose file is
+   new and whose journal is under the cap. If there's none, it stays empty.
+
+A version's **fingerprint** is the SHA-256 of its files' checksums in order, each followed by a
+newline, including the gaps. To repeat a sample, send its recipe with its first version's `size`,
+`journal_cap` and `edition`, and enlarge it with those of each later version.
+
+## What's checked
+**Proved**
+- Each group's number of places is its exact share, rounded up or down.
+- No article can meet the criteria of two of a sample's groups.
+- A draw keeps all of the earlier picks in order, has no file twice, puts no journal over the cap,
+  and adds nothing to a group beyond its places. It leaves a place empty only if no article in that
+  group's queue could be added. Finding the articles for the queues is only tested.
+- Adding a version or a split leaves the earlier picks, versions and portions as they were.
+
+**Checked on every change, before it's saved**
+- Only curators change the corpus, and an earlier edition of it never changes.
+- Only its owner changes a sample. It only grows, and has no file twice. Once it's split, each pick
+  is in one portion, and stays there.
+
+**Only tested**
+- The order of a draw and its fingerprint, which a separate Python program works out too.
+- That a larger size never takes a place from a group, and that enlarging on the same edition and
+  cap gives the same sample as asking for the larger size at once.
+- Gaps, downloads, the counts in a shortage, and what survives a crash or a full disk.
+- A portion's size. In the tests it's within 2 of its exact share, and within 3 in each group.
+
+Descriptions and samples are kept in memory, and files on disk. On four cores, 500,000 articles took
+about 400 MB, and drawing the largest sample from them took under 2 seconds and 250 MB more.
+slow/largest_sample.sh makes a run like that.
