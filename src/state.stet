@@ -48,7 +48,11 @@ pub State is saved_state.Stored {
     // A new table won't compile until it's listed here.
     State { edition, articles, journal_ids, samples } = after
 
-    by_curator = articles.all_changes(before.articles, (_, _, _) => tx.role >= access.curator_role)
+    corpus_is_unchanged = edition == before.edition
+      and articles.all_changes(before.articles, (_, _, _) => false)
+      and journal_ids.all_changes(before.journal_ids, (_, _, _) => false)
+
+    by_curator = corpus_is_unchanged or tx.role >= access.curator_role
     tx.guard_rule("only curators change the corpus", by_curator)
 
     keeps_history = edition >= before.edition

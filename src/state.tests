@@ -39,6 +39,9 @@ test "only curators change the corpus" {
   expect broken_by_putting(4, made_up.article("c")) == ""
   expect broken_by_putting(4, made_up.article("c"), access.researcher_role)
     == "only curators change the corpus"
+  expect broken_rule("ann", 0, state => state.edition += 1) == "only curators change the corpus"
+  expect broken_rule("ann", 0, state => state.journal_ids.put("past", 1))
+    == "only curators change the corpus"
 }
 
 test "an earlier edition of the corpus never changes" {
