@@ -29,10 +29,9 @@ pub fn place_order(shares: [Share], size: Places) -> List<Int> {
   proof owed_at_most(shares, List.filled(shares.size, 0), total, size, 0, shares.size)
   var order = List<Int>(), held = List.filled(shares.size, 0)
   for given in 0..size {
-    invariant order.size == given and held.size == shares.size and held.sum() == given
-    invariant every group in order { 0 <= group < shares.size }
     invariant every group in 0..shares.size { held[group] == order.count(it => it == group) }
-    invariant every group in 0..shares.size { (held[group] - 1) * total < shares[group] * given }
+
+    // What's still owed fits in the places that are left, so nothing is owed at the end.
     invariant owed(shares, held, total, size, shares.size) <= size - given
 
     next = next_group(shares, held, total, given + 1)
@@ -59,10 +58,6 @@ fn next_group(shares: [Share], held: [Int], total: Int, place: Int) -> Int {
 
   var best: Int? = none
   for group, share in shares {
-    invariant if best is some(leader) {
-      0 <= leader < group and is_below_share(shares[leader], held[leader], total, place)
-    }
-
     invariant every other in 0..group {
       if is_below_share(shares[other], held[other], total, place) {
         best is some(leader)

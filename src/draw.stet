@@ -34,7 +34,6 @@ pub fn draw(held: [Pick], queues: [List<Pick>], order: [Int], journal_cap: Int) 
   var selection = Selection(journal_cap), filled = List.filled(queues.size, 0)
   for done, pick in held {
     invariant selection.picks == held[..done] and selection.journal_cap == journal_cap
-    invariant filled.size == queues.size
     invariant every group in 0..queues.size { filled[group] == in_group(selection.picks, group) }
 
     if not selection.offer(pick) { panic("a saved sample repeats a file, or is over its cap") }
@@ -44,7 +43,6 @@ pub fn draw(held: [Pick], queues: [List<Pick>], order: [Int], journal_cap: Int) 
   var due = List.filled(queues.size, 0), tried = List.filled(queues.size, 0)
   for done, group in order {
     invariant selection.picks.starts_with(held) and selection.journal_cap == journal_cap
-    invariant filled.size == queues.size and due.size == queues.size and tried.size == queues.size
     invariant every at in held.size..selection.picks.size {
       0 <= selection.picks[at].group < queues.size
         and queues[selection.picks[at].group].has(selection.picks[at])
@@ -142,14 +140,6 @@ fn Selection.add_first(edit self, queue: [Pick], edit tried: Int) -> Bool {
   }
 
   while tried < queue.size {
-    invariant old tried <= tried <= queue.size
-      and @picks == old @picks
-      and @journal_cap == old @journal_cap
-    invariant every at in old tried..tried { @bars(queue[at]) }
-    invariant every other: Pick {
-      if (old self).bars(other) { @bars(other) }
-    }
-
     tried += 1
     if @offer(queue[tried - 1]) { return true }
   }
