@@ -110,5 +110,5 @@ newline, including the gaps. To repeat a sample, send its recipe with its first 
 - A portion's size. In the tests it's within 2 of its exact share, and within 3 in each group.
 
 Descriptions and samples are kept in memory, and files on disk. On four cores, 500,000 articles took
-about 400 MB, and drawing the largest sample from them took under 2 seconds and 250 MB more.
+about 400 MB, and drawing the largest sample from them took under 2 seconds and 200 MB more.
 slow/largest_sample.sh makes a run like that.

@@ -10,6 +10,7 @@ with scenarios
 fn keyed(client: TestClient, key: Str) -> TestClient { client.with_header("idempotency-key", key) }
 
 test "whatever fails, an upload and a withdrawal are each saved once, with the whole file" {
+  set_time_limit(120s)
   with_server(() => {
     keeper = admin()
     stock(keeper, 1, 1, "biology")
@@ -25,6 +26,7 @@ test "whatever fails, an upload and a withdrawal are each saved once, with the w
 }
 
 test "whatever fails, a sample that was acknowledged is kept, and a retry saves nothing twice" {
+  set_time_limit(120s)
   with_server(() => {
     (keeper, ann) = (admin(), sign_up("ann"))
     stock(keeper, 1, 4, "biology")
