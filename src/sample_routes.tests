@@ -1,5 +1,5 @@
 import tasks
-import server/scenarios { anonymous }
+import server/scenarios { TestClient, anonymous }
 import ./scene { admin, ask, checksums, sign_up, stock, with_server }
 
 with scenarios
@@ -112,6 +112,78 @@ test "an enlargement fills empty places from new uploads or a higher cap, but ne
     third = scene.enlarge(ann, id, 6, journal_cap: 9)
     expect third.json_at("groups.1") == `{"name":"hist","places":2,"drawn":2}`
     expect checksums(third).starts_with("# withdrawn: ") and third.int_at("drawn") == 3
+  })
+}
+
+// The ids of the articles that a version added, in order of id.
+fn added_by(version: scenarios.Reply) -> List<Int> {
+  listed =
+    anonymous().get("{scene.path_of(version)}/manifest?since={version.int_at("version") - 1}")
+  List
+    .filled_by(listed.int_at("entries.size"), at => listed.int_at("entries.{at}.article.id"))
+    .sorted()
+}
+
+test "an enlargement that names an earlier edition draws just what that edition had" {
+  with_server(() => {
+    (keeper, ann) = (admin(), sign_up("ann"))
+    stock(keeper, 1, 3, "biology")
+    _ = scene.withdraw(keeper, 1)  // This makes edition 4.
+    _ = scene.withdraw(keeper, 2)
+    stock(keeper, 6, 6, "biology")
+    _ = scene.withdraw(keeper, 3)
+    id = ask(ann, 3).text_at("sample")  // It has article 6 alone.
+    stock(keeper, 8, 8, "biology")
+
+    second = scene.enlarge(ann, id, 9, edition: 4)
+    expect second.int_at("edition") == 4 and added_by(second) == [2, 3]
+    expect second.int_at("drawn") == 3 and second.int_at("gaps") == 2
+    expect second.int_at("groups.0.shortage.withdrawn") == 1
+
+    expect scene.enlarge(ann, id, 9, edition: 7).text_at("error") == "nothing_to_add"
+    expect scene.enlarge(ann, id, 9, edition: 9).text_at("error") == "no_such_edition"
+    expect added_by(scene.enlarge(ann, id, 9)) == [8]
+  })
+}
+
+// Follows README.md's way to repeat a sample, and returns the last version of the new one.
+fn repeat(colleague: TestClient, id: Str) -> scenarios.Reply {
+  shown = colleague.get("/samples/{id}")
+  extent_of = List.filled_by(shown.int_at("versions.size"), at => {
+    cited = colleague.get("/samples/{id}/versions/{at + 1}")
+    ["size", "journal_cap", "edition"].map(name => "\"{name}\":{cited.int_at(name)}").join(",")
+  })
+
+  recipe = shown.json_at("recipe").trim_prefix("\{")
+  var again = colleague.post("/samples", "\{\"title\":\"Again\",{extent_of[0]},{recipe}")
+  expect again.status() == 201
+  for extent in extent_of[1..] {
+    again = colleague.post("/samples/{again.text_at("sample")}/versions", "\{{extent}}")
+  }
+
+  again
+}
+
+test "a colleague repeats a sample that grew while the corpus changed" {
+  with_server(() => {
+    (keeper, ann, bo) = (admin(), sign_up("ann"), sign_up("bo"))
+    for n in 1..=3 { _ = scene.upload(keeper, "old {n}", "history", "Past") }
+    id = ask(ann, 6, journal_cap: 1).text_at("sample")
+    stock(keeper, 4, 9, "biology")
+    expect scene.enlarge(ann, id, 6).int_at("drawn") == 5
+    for article in 1..=6 { _ = scene.withdraw(keeper, article) }
+    expect scene.enlarge(ann, id, 7, journal_cap: 2, edition: 9).int_at("drawn") == 7
+    stock(keeper, 10, 12, "history")
+    last = scene.enlarge(ann, id, 9)
+    stock(keeper, 13, 15, "biology")
+
+    again = repeat(bo, id)
+    expect again.int_at("version") == 4 and checksums(again) == checksums(last)
+    expect again.text_at("fingerprint") == last.text_at("fingerprint")
+
+    // The last version's settings alone wouldn't have done.
+    at_once = ask(bo, 9, journal_cap: 2, edition: last.int_at("edition"))
+    expect at_once.text_at("fingerprint") != last.text_at("fingerprint")
   })
 }
 

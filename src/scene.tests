@@ -72,9 +72,16 @@ pub fn path_of(version: Reply) -> Text {
   "/samples/{version.text_at("sample")}/versions/{version.int_at("version")}"
 }
 
-pub fn enlarge(researcher: TestClient, id: Str, size: Int, journal_cap: Int? = none) -> Reply {
+pub fn enlarge(
+  researcher: TestClient,
+  id: Str,
+  size: Int,
+  journal_cap: Int? = none,
+  edition: Int? = none,
+) -> Reply {
   var body = json.object().put("size", size)
   if journal_cap is some(cap) { body = body.put("journal_cap", cap) }
+  if edition is some(number) { body = body.put("edition", number) }
   researcher.post("/samples/{id}/versions", body.finish())
 }
 

@@ -32,7 +32,7 @@ class Client:
         self.connection.request(method, path, body, headers)
         response = self.connection.getresponse()
         reply = response.read()
-        return response.status, json.loads(reply) if "json" in response.getheader("content-type") else reply
+        return response.status, json.loads(reply) if "json" in response.getheader("content-type", "") else reply
 
     def send(self, method, path, body=None):
         status, reply = self.call(method, path, body)

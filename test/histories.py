@@ -1,0 +1,246 @@
+#!/usr/bin/env python3
+"""Takes the built server through long, random histories, and compares each sample with redraw.py's.
+
+There are few files, journals and labels, so that they often clash. SEED picks other histories.
+"""
+import collections
+import dataclasses
+import os
+import random
+
+import redraw
+from serving import Client, admin_token, start_server
+
+HISTORIES = 30
+STEPS = 120
+PORTIONS = [dict(name="pilot", share=1), dict(name="main", share=3), dict(name="spare", share=2)]
+GROUPINGS = [
+    [dict()],
+    [dict(fields=["Biology"]), dict(fields=["history", "law"])],
+    [dict(to_year=2019), dict(from_year=2020, to_year=2020), dict(from_year=2021, languages=["EN"])],
+    [dict(languages=["en"], terms=["cc0"]), dict(languages=["fr"]), dict(languages=["en"], terms=["cc-by"])],
+]
+ONLY = [dict(), dict(terms=["CC0"]), dict(from_year=2020), dict(fields=["biology", "law"], languages=["en"])]
+
+# The run fails unless each of these came up, since it would pass without them.
+CASES = {
+    "a gap",
+    "an article drawn as a gap",
+    "an enlargement from an earlier edition than the last",
+    "an enlargement with a raised cap",
+    "an enlargement at the same size",
+    "an enlargement with nothing to add",
+    "a split sample of several versions",
+    "excluded",
+    "withdrawn",
+    "same_file",
+    "over_cap",
+    "over five capped journals",
+}
+
+
+@dataclasses.dataclass
+class Version:
+    extent: dict
+    picks: list
+    groups: list
+
+
+@dataclasses.dataclass
+class Sample:
+    path: str
+    recipe: dict
+    versions: list
+    portion_of: dict = None  # by the file's checksum, once it's split
+
+
+class History:
+    """Each has years of its own, which keep its articles out of the other histories' samples."""
+
+    def __init__(self, client, rng, corpus, seen, number):
+        self.client, self.rng, self.corpus, self.seen, self.number = client, rng, corpus, seen, number
+        self.articles, self.samples = [], []
+        self.first_edition = self.edition = client.send("GET", "/corpus")["edition"]
+        self.journals = rng.choice([2, 4, 12])
+
+    def in_own_years(self, criteria):
+        shift = 10 * self.number
+        return dict(criteria, from_year=criteria.get("from_year", 2019) + shift, to_year=criteria.get("to_year", 2021) + shift)
+
+    def upload(self):
+        rng = self.rng
+        contents = b"paper %d of %d" % (rng.randrange(45), self.number)
+        if any(it.contents == contents and not it.is_withdrawn() for it in self.articles):
+            return
+        description = dict(
+            journal=rng.choice(["Journal %d", " JOURNAL %d"]) % rng.randrange(self.journals),
+            field=rng.choice(["biology", "Biology ", "history", "law"]),
+            year=rng.randint(2019, 2021) + 10 * self.number,
+            language=rng.choice(["en", "EN", "fr"]),
+            terms=rng.choice(["cc0", "cc-by"]),
+        )
+        self.edition += 1
+        assert self.client.upload(contents, title=f"Paper {self.edition}", **description)["id"] == self.edition
+        self.articles.append(redraw.Article(self.edition, contents, **description))
+        self.corpus.append(self.articles[-1])
+
+    def withdraw(self):
+        if not self.articles:
+            return
+        article = self.rng.choice(self.articles)
+        self.client.send("POST", f"/articles/{article.id}/withdraw", dict(reason=f"Notice {self.edition + 1}"))
+        if not article.is_withdrawn():
+            self.edition += 1
+            article.withdrawn_in = self.edition
+
+    def some_edition(self):
+        return self.rng.choice([{}, dict(edition=self.rng.randint(self.first_edition, self.edition))])
+
+    def create(self):
+        rng = self.rng
+        groups = [
+            dict(name=f"g{n}", share=rng.randint(1, 4), criteria=self.in_own_years(criteria))
+            for n, criteria in enumerate(rng.choice(GROUPINGS))
+        ]
+        recipe = dict(seed=f"Seed {rng.randrange(9)}", only=self.in_own_years(rng.choice(ONLY)), groups=groups)
+        asked = dict(size=rng.randint(1, 14), journal_cap=rng.randint(1, 3), **self.some_edition())
+        reply = self.client.send("POST", "/samples", dict(recipe, title="T", **asked))
+        first = self.drawn(recipe, [], {"edition": self.edition, **asked})
+        self.samples.append(Sample(f"/samples/{reply['sample']}", recipe, [first]))
+        self.check_version(reply, first)
+
+    def enlarge(self):
+        if not self.samples:
+            return
+        rng, sample = self.rng, self.rng.choice(self.samples)
+        last = sample.versions[-1]
+        asked = dict(size=last.extent["size"] + rng.choice([0, 0, 1, 2, 7]), **self.some_edition())
+        if rng.random() < 0.3:
+            asked["journal_cap"] = last.extent["journal_cap"] + 1
+        version = self.drawn(sample.recipe, last.picks, {**last.extent, "edition": self.edition, **asked})
+        status, reply = self.client.call("POST", f"{sample.path}/versions", asked)
+        is_same_size, has_added = asked["size"] == last.extent["size"], version.picks != last.picks
+        if is_same_size and not has_added:
+            assert (status, reply["error"]) == (409, "nothing_to_add")
+            return self.note("an enlargement with nothing to add")
+
+        assert status == 201, reply
+        sample.versions.append(version)
+        self.check_version(reply, version)
+        self.note("an enlargement at the same size", is_same_size)
+        self.note("an enlargement with a raised cap", has_added and "journal_cap" in asked)
+        is_earlier = version.extent["edition"] < last.extent["edition"]
+        self.note("an enlargement from an earlier edition than the last", has_added and is_earlier)
+
+    def split(self):
+        if not self.samples:
+            return
+        sample = self.rng.choice(self.samples)
+        self.client.send("PUT", f"{sample.path}/split", dict(portions=PORTIONS))
+        sample.portion_of = sample.portion_of or {}
+        self.check_lists(sample, len(sample.versions))
+
+    def note(self, case, came_up=True):
+        self.seen[case] += bool(came_up)
+
+    def drawn(self, recipe, held, extent):
+        picks, groups = redraw.draw(self.corpus, recipe, held, **extent)
+        self.note("an article drawn as a gap", any(it.is_withdrawn() for _, it in picks[len(held) :]))
+        for shortage in (group["shortage"] for group in groups if "shortage" in group):
+            for cause in "excluded", "withdrawn", "same_file", "over_cap":
+                self.note(cause, shortage[cause])
+            named = sum(it["passed_over"] for it in shortage["capped_journals"])
+            self.note("over five capped journals", named < shortage["over_cap"])
+        return Version(extent, picks, groups)
+
+    def check_version(self, reply, version):
+        assert {name: reply[name] for name in version.extent} == version.extent
+        redraw.check_version(reply, version.picks, version.groups)
+
+    def lines(self, path, query=""):
+        return self.client.send("GET", f"{path}/checksums?{query}").decode().splitlines()
+
+    def entries(self, path, query=""):
+        entries, start = [], 1
+        while start:
+            page = self.client.send("GET", f"{path}/manifest?limit=5&from={start}&{query}")
+            entries, start = entries + page["entries"], page.get("next")
+        return entries
+
+    def check_lists(self, sample, number):
+        path, picks = f"{sample.path}/versions/{number}", sample.versions[number - 1].picks
+        entries = self.entries(path)
+        assert len(entries) == len(picks)
+        for position, (entry, (group, article)) in enumerate(zip(entries, picks), 1):
+            shown = entry["article"]
+            assert (entry["position"], entry["group"]) == (position, f"g{group}")
+            assert (shown["id"], shown["title"], shown["sha256"]) == (article.id, f"Paper {article.id}", article.sha256)
+            if article.is_withdrawn():
+                assert "file" not in shown and shown["withdrawn"]["reason"] == f"Notice {article.withdrawn_in}"
+                self.note("a gap")
+            else:
+                assert "withdrawn" not in shown and shown["file"] == f"{article.id}.pdf"
+            if sample.portion_of is not None:
+                assert sample.portion_of.setdefault(article.sha256, entry["portion"]) == entry["portion"]
+
+        portions = [] if sample.portion_of is None else [it["name"] for it in PORTIONS]
+        for since in range(number + 1):
+            start = len(sample.versions[since - 1].picks) if since else 0
+            for portion in [None] + portions:
+                query = "&".join(f"{name}={value}" for name, value in [("since", since), ("portion", portion)] if value)
+                listed = [at for at in range(start, len(picks)) if portion in (None, entries[at].get("portion"))]
+                assert self.lines(path, query) == [picks[at][1].checksum_line() for at in listed]
+                assert self.entries(path, query) == [entries[at] for at in listed]
+
+        counts = [dict(it, drawn=sum(entry["portion"] == it["name"] for entry in entries)) for it in PORTIONS if portions]
+        assert self.client.send("GET", path).get("portions", []) == counts
+
+    def check_repeat(self, sample):
+        """Repeats a sample as README.md says to, from nothing but what a reader is shown."""
+        shown = self.client.send("GET", sample.path)
+        for summary in shown["versions"]:
+            path = f"{sample.path}/versions/{summary['version']}"
+            cited = self.client.send("GET", path)
+            extent = {name: cited[name] for name in ("size", "journal_cap", "edition")}
+            if summary["version"] == 1:
+                again = self.client.send("POST", "/samples", dict(shown["recipe"], title="Again", **extent))
+                if sample.portion_of is not None:
+                    self.client.send("PUT", f"/samples/{again['sample']}/split", dict(portions=PORTIONS))
+            else:
+                again = self.client.send("POST", f"/samples/{again['sample']}/versions", extent)
+                self.note("a split sample of several versions", sample.portion_of is not None)
+            assert again["fingerprint"] == cited["fingerprint"] == summary["fingerprint"]
+            assert again["groups"] == cited["groups"]
+            assert self.entries(f"/samples/{again['sample']}/versions/{again['version']}") == self.entries(path)
+
+    def run(self):
+        steps = [self.upload, self.withdraw, self.create, self.enlarge, self.split]
+        for step in self.rng.choices(steps, weights=[36, 8, 2, 12, 1], k=STEPS):
+            step()
+
+        for sample in self.samples:
+            for number, version in enumerate(sample.versions, 1):
+                self.check_version(self.client.send("GET", f"{sample.path}/versions/{number}"), version)
+                self.check_lists(sample, number)
+            self.check_repeat(sample)
+
+        for article in self.articles:
+            status, body = self.client.call("GET", f"/files/{article.id}.pdf")
+            assert status == 410 if article.is_withdrawn() else (status, body) == (200, article.contents)
+
+
+def main():
+    server = start_server()
+    try:
+        client, rng = Client(admin_token()), random.Random(int(os.environ.get("SEED", 1)))
+        corpus, seen = [], collections.Counter()
+        for number in range(HISTORIES):
+            History(client, rng, corpus, seen, number).run()
+        print(dict(seen))
+        assert set(+seen) == CASES, CASES - set(+seen)
+    finally:
+        server.kill()
+        server.wait()
+
+
+main()
