@@ -72,7 +72,8 @@ sha256sum -c SHA256SUMS
 - Lists come in pages. Pass a reply's `next` as `?from=`, and up to 1,000 as `?limit=`.
 - A write that's sent again with the same `Idempotency-Key` header is only done once.
 - A file may have 100 MiB. A sample may have 100,000 places, 200 groups, 20 portions and 100
-  versions. A member may keep 1,000 samples, with 2,000,000 articles between them.
+  versions, and its recipe may take 96 KiB as it's shown. A member may keep 1,000 samples, with
+  2,000,000 articles between them.
 
 ## How a sample is drawn
 1. Each upload or withdrawal makes a new **edition** of the corpus. A draw uses the latest, unless

@@ -52,8 +52,12 @@ pub type Groups = List<Group> where 1 <= it.size <= apportion.max_shares
 // `only` applies to every group.
 pub data Recipe is Json { seed: Label, only: Criteria, groups: Groups }
 
-// Each case has the positions of two groups.
-pub type Clash = same_name(Int, Int) | overlap(Int, Int)
+// A colleague repeats a sample by sending its recipe as it's shown, with every default filled in.
+// So that's the form that is limited, and a request has room for more.
+pub const max_json_bytes = 96 << 10
+
+// The numbers are the positions of two groups.
+pub type RecipeError = too_long | same_name(Int, Int) | overlap(Int, Int)
 
 pub fn Recipe.new(seed: Label, only: Criteria, asked: Groups) -> Recipe {
   // No article belongs to two groups, whatever is uploaded later.
@@ -69,14 +73,17 @@ pub fn Recipe.new(seed: Label, only: Criteria, asked: Groups) -> Recipe {
   }
 
   groups = asked.map(group => Group { ..group, criteria: group.criteria.with_label_keys() })
+  recipe = Recipe { seed, only: only.with_label_keys(), groups }
+  if json.encode(recipe).size > max_json_bytes { fail RecipeError.too_long }
+
   for second, group in groups {
     for first in 0..second {
-      if groups[first].name == group.name { fail Clash.same_name(first, second) }
-      if groups[first].criteria.overlaps(group.criteria) { fail Clash.overlap(first, second) }
+      if groups[first].name == group.name { fail RecipeError.same_name(first, second) }
+      if groups[first].criteria.overlaps(group.criteria) { fail RecipeError.overlap(first, second) }
     }
   }
 
-  Recipe { seed, only: only.with_label_keys(), groups }
+  recipe
 }
 
 pub fn Recipe.group_of(self, facets: Facets) -> Int? {

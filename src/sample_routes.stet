@@ -19,10 +19,13 @@ const max_versions = 100
 const max_draws_at_once = 2
 const large_work = http.Options { time_limit: 5m, memory: 4 << 30, cpu: 2s }
 
+// A client's JSON may be indented, and its escapes can triple a label's size.
+const long_recipes = http.Options { max_body: 5 * recipe.max_json_bytes }
+
 pub fn add_routes(edit router: http.Router<Text>) {
   router.read("GET /samples", list_own)
   router.with(large_work, group => {
-    group.write("POST /samples", create)
+    group.with(long_recipes, inner => inner.write("POST /samples", create))
     group.write("POST /samples/:id/versions", enlarge)
     group.write("PUT /samples/:id/split", split_sample)
   })
@@ -49,8 +52,12 @@ data NewSample is Json {
 }
 
 fn NewSample.recipe(self) -> Recipe {
-  Recipe(@seed, @only, @groups) catch clash {
-    fail match clash {
+  Recipe(@seed, @only, @groups) catch problem {
+    fail match problem {
+      :too_long => error.bad_request(
+        "a recipe may take {recipe.max_json_bytes} bytes as JSON",
+        code: "recipe_too_long",
+      )
       :same_name(first, second) => error.bad_request(
         "groups[{first}] and groups[{second}] have the same name",
         code: "same_name",

@@ -154,8 +154,8 @@ fn repeat(colleague: TestClient, id: Str) -> scenarios.Reply {
     ["size", "journal_cap", "edition"].map(name => "\"{name}\":{cited.int_at(name)}").join(",")
   })
 
-  recipe = shown.json_at("recipe").trim_prefix("\{")
-  var again = colleague.post("/samples", "\{\"title\":\"Again\",{extent_of[0]},{recipe}")
+  members = shown.json_at("recipe").trim_prefix("\{")
+  var again = colleague.post("/samples", "\{\"title\":\"Again\",{extent_of[0]},{members}")
   expect again.status() == 201
   for extent in extent_of[1..] {
     again = colleague.post("/samples/{again.text_at("sample")}/versions", "\{{extent}}")
@@ -184,6 +184,26 @@ test "a colleague repeats a sample that grew while the corpus changed" {
     // The last version's settings alone wouldn't have done.
     at_once = ask(bo, 9, journal_cap: 2, edition: last.int_at("edition"))
     expect at_once.text_at("fingerprint") != last.text_at("fingerprint")
+  })
+}
+
+// Asks for 200 groups, and leaves out all that has a default.
+fn ask_with_long_labels(researcher: TestClient, labels: Size) -> scenarios.Reply {
+  groups = List.filled_by(200, group => {
+    fields = List.filled_by(labels, n => "{group} {n}".pad_start(120, 'x'))
+    criteria = json.object().put("fields", fields)
+    json.object().put("name", "{group}").put("share", 1).object("criteria", criteria).finish()
+  })
+
+  start = `{"title":"T","seed":"s","size":1,"journal_cap":1,"groups":[`
+  researcher.post("/samples", start + groups.join(",") + "]}")
+}
+
+test "a long recipe can be sent again, though it's longer as it's shown" {
+  with_server(() => {
+    ann = sign_up("ann")
+    expect repeat(ann, ask_with_long_labels(ann, each(2, 3)).text_at("sample")).status() == 201
+    expect ask_with_long_labels(ann, 4).text_at("error") == "recipe_too_long"
   })
 }
 
