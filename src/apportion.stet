@@ -10,10 +10,49 @@ pub type Places = Int where 0 <= it <= max_places
 // Only the ratios between shares matter, so 1 and 3 mean the same as 25 and 75.
 pub type Share = Int where 1 <= it <= 1_000_000
 
-// Returns who gets each place in turn, as an index into `shares`. The order for a smaller size is
-// the start of the order for a larger one.
+// README.md's rule for who gets the place that comes after those in `order`.
+pub spec fn is_next(shares: [Share], order: [Int], group: Int) -> Bool {
+  may_have_next(shares, order, group) and every other in 0..shares.size {
+    if may_have_next(shares, order, other) {
+      own = (order.count(it => it == group) + 1) * shares[other]
+      rival = (order.count(it => it == other) + 1) * shares[group]
+      own < rival or (own == rival and group <= other)
+    }
+  }
+}
+
+spec fn may_have_next(shares: [Share], order: [Int], group: Int) -> Bool {
+  0 <= group < shares.size
+    and is_below_share(shares[group], order.count(it => it == group), shares.sum(), order.size + 1)
+}
+
+// Who gets each of `size` places, by that rule.
+pub spec fn quota_order(shares: [Share], size: Int) -> [Int] {
+  if size <= 0 { return [] }
+  earlier = quota_order(shares, size - 1)
+  earlier + [range_list(0, shares.size).find_where(group => is_next(shares, earlier, group)) else 0]
+}
+
+pub spec fn places_due(shares: [Share], size: Int, group: Int) -> Int {
+  quota_order(shares, size).count(it => it == group)
+}
+
+pub proof fn a_larger_size_takes_no_place_away(shares: [Share], size: Int, larger: Int) {
+  require size <= larger
+  claim quota_order(shares, size).is_prefix_of(quota_order(shares, larger))
+  claim every group: Int {
+    places_due(shares, size, group) <= places_due(shares, larger, group)
+  }
+
+  decreases larger - size
+
+  if size < larger { a_larger_size_takes_no_place_away(shares, size, larger - 1) }
+}
+
+// Returns who gets each place in turn, as an index into `shares`.
 pub fn place_order(shares: [Share], size: Places) -> List<Int> {
   require 1 <= shares.size <= max_shares
+  claim result == quota_order(shares, size)
   claim result.size == size and every group in result { 0 <= group < shares.size }
 
   // Each group gets its exact share, rounded up or down.
@@ -29,12 +68,15 @@ pub fn place_order(shares: [Share], size: Places) -> List<Int> {
   proof owed_at_most(shares, List.filled(shares.size, 0), total, size, 0, shares.size)
   var order = List<Int>(), held = List.filled(shares.size, 0)
   for given in 0..size {
+    invariant order == quota_order(shares, given)
     invariant every group in 0..shares.size { held[group] == order.count(it => it == group) }
 
     // What's still owed fits in the places that are left, so nothing is owed at the end.
     invariant owed(shares, held, total, size, shares.size) <= size - given
 
     next = next_group(shares, held, total, given + 1)
+    prove is_next(shares, order, next)
+    proof only_one_is_next(shares, order, next)
     spec held_before = held
     held[next] += 1
     order.push(next)
@@ -56,8 +98,22 @@ fn next_group(shares: [Share], held: [Int], total: Int, place: Int) -> Int {
     }
   }
 
+  claim every group in 0..result {
+    if is_below_share(shares[group], held[group], total, place) {
+      (held[result] + 1) * shares[group] < (held[group] + 1) * shares[result]
+    }
+  }
+
   var best: Int? = none
   for group, share in shares {
+    invariant if best is some(leader) {
+      every other in 0..leader {
+        if is_below_share(shares[other], held[other], total, place) {
+          (held[leader] + 1) * shares[other] < (held[other] + 1) * shares[leader]
+        }
+      }
+    }
+
     invariant every other in 0..group {
       if is_below_share(shares[other], held[other], total, place) {
         best is some(leader)
@@ -78,6 +134,11 @@ fn next_group(shares: [Share], held: [Int], total: Int, place: Int) -> Int {
 
 spec fn is_below_share(share: Int, held: Int, total: Int, size: Int) -> Bool {
   held * total < share * size
+}
+
+proof fn only_one_is_next(shares: [Share], order: [Int], next: Int) {
+  require is_next(shares, order, next)
+  claim range_list(0, shares.size).find_where(group => is_next(shares, order, group)) == next
 }
 
 // The rest proves that no group ends below its share rounded down, by showing that what's owed
