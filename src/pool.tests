@@ -1,4 +1,3 @@
-import ./article { Article }
 import ./made_up
 import ./recipe { Criteria, Group }
 import ./state { State }

@@ -13,6 +13,14 @@ pub data Criteria is Json {
 } where from_year <= to_year, "from_year can't be after to_year"
 
 pub fn Criteria.accepts(self, facets: Facets) -> Bool {
+  // Other claims call this, so only this claim would notice a mistake in it.
+  claim result
+    == (@from_year <= facets.year
+      and facets.year <= @to_year
+      and (@fields.size == 0 or @fields.has(facets.field))
+      and (@languages.size == 0 or @languages.has(facets.language))
+      and (@terms.size == 0 or @terms.has(facets.terms)))
+
   @from_year <= facets.year <= @to_year
     and allows(@fields, facets.field)
     and allows(@languages, facets.language)
@@ -59,18 +67,19 @@ pub const max_json_bytes = 96 << 10
 // The numbers are the positions of two groups.
 pub type RecipeError = too_long | same_name(Int, Int) | overlap(Int, Int)
 
-pub fn Recipe.new(seed: Label, only: Criteria, asked: Groups) -> Recipe {
-  // No article belongs to two groups, whatever is uploaded later.
-  claim if succeeds {
-    every facets: Facets {
-      every second in 0..result.groups.size {
-        every first in 0..second {
-          not (result.groups[first].criteria.accepts(facets)
-            and result.groups[second].criteria.accepts(facets))
-        }
+// No article belongs to two groups, whatever is uploaded later.
+pub spec fn Recipe.has_separate_groups(self) -> Bool {
+  every facets: Facets {
+    every second in 0..@groups.size {
+      every first in 0..second {
+        not (@groups[first].criteria.accepts(facets) and @groups[second].criteria.accepts(facets))
       }
     }
   }
+}
+
+pub fn Recipe.new(seed: Label, only: Criteria, asked: Groups) -> Recipe {
+  claim if succeeds { result.has_separate_groups() }
 
   groups = asked.map(group => Group { ..group, criteria: group.criteria.with_label_keys() })
   recipe = Recipe { seed, only: only.with_label_keys(), groups }
