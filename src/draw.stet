@@ -16,7 +16,7 @@ pub fn draw(held: [Pick], queues: [List<Pick>], order: [Int], journal_cap: Int) 
 
   claim result.starts_with(held)
   claim has_no_file_twice(result)
-  claim every journal: Int { from_journal(result, journal) <= journal_cap }
+  claim is_within_cap(result, journal_cap)
   claim every at in held.size..result.size { queues[result[at].group].has(result[at]) }
 
   // No group takes another's places.
@@ -77,7 +77,11 @@ pub spec fn from_journal(picks: [Pick], journal: Int) -> Int {
 
 pub spec fn in_group(picks: [Pick], group: Int) -> Int { picks.count(pick => pick.group == group) }
 
-spec fn is_barred(picks: [Pick], candidate: Pick, journal_cap: Int) -> Bool {
+pub spec fn is_within_cap(picks: [Pick], journal_cap: Int) -> Bool {
+  every journal: Int { from_journal(picks, journal) <= journal_cap }
+}
+
+pub spec fn is_barred(picks: [Pick], candidate: Pick, journal_cap: Int) -> Bool {
   (any pick in picks { pick.sha256 == candidate.sha256 })
     or from_journal(picks, candidate.journal) >= journal_cap
 }

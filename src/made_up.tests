@@ -3,7 +3,7 @@ import server/attachments
 import ./article { Article, Description, Facets, Status, Withdrawal }
 import ./draw { Pick }
 import ./recipe { Criteria, Group, Recipe }
-import ./sample { Draft, Extent, Outcome, Sample }
+import ./sample { Extent, Outcome, Sample, Version }
 
 pub fn article(contents: Str, field: Str = "biology") -> Article {
   file = attachments.fake_file(contents)
@@ -33,10 +33,9 @@ pub fn grow(edit sample: Sample, added: [Pick]) {
   drawn = sample.picks.size + added.size
   extent = Extent { size: drawn, journal_cap: 1, edition: 0 }
   outcome = Outcome { drawn, fingerprint: "", groups: [] }
-  sample.add_version(
-    Draft { number: sample.versions.size + 1, extent, outcome, added },
-    Moment.epoch(),
-  )
+  sample.picks.extend(added)
+  sample.versions.push(Version { extent, outcome, saved_at: Moment.epoch() })
+  if edit sample.split is some(split) { split.deal(sample.picks) }
 }
 
 pub fn sample_of(owner: Str, picks: [Pick]) -> Sample {

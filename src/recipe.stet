@@ -95,6 +95,12 @@ pub fn Recipe.new(seed: Label, only: Criteria, asked: Groups) -> Recipe {
   recipe
 }
 
+pub fn Recipe.shares(self) -> List<Share> {
+  claim result.size == @groups.size and every at, group in @groups { result[at] == group.share }
+
+  @groups.map(group => group.share)
+}
+
 pub fn Recipe.group_of(self, facets: Facets) -> Int? {
   @groups.find_where(group => group.criteria.accepts(facets))
 }

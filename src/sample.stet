@@ -1,11 +1,10 @@
 // A saved sample. It only ever grows, so each version is the start of one list of picks.
-import codec
-import sha256
-import ./apportion { place_order }
+import ./apportion { places_due }
+import ./draft { Draft }
 import ./draw { Pick }
-import ./pool { Pool }
+import ./fingerprint { fingerprint_of }
 import ./recipe { Recipe }
-import ./shortage { Drawn, Shortage }
+import ./shortage { Shortage }
 import ./split { Portions, Split }
 
 pub type SampleSize = Int where 1 <= it <= apportion.max_places
@@ -21,8 +20,29 @@ pub fn Extent.is_at_least(self, other: Extent) -> Bool {
 
 pub data GroupOutcome { places: Int, drawn: Int, shortage: Shortage? }
 
+pub spec fn GroupOutcome.explains_empty_places(self) -> Bool {
+  if @shortage is some(shortage) {
+    @drawn != @places and shortage.empty_places == @places - @drawn
+  } else {
+    @drawn == @places
+  }
+}
+
 // The version is the sample's first `drawn` picks.
 pub data Outcome { drawn: Size, fingerprint: Text, groups: List<GroupOutcome> }
+
+// Whether it tells the truth about these picks, and gives each group its places out of `size`.
+pub spec fn Outcome.describes(self, picks: [Pick], recipe: Recipe, size: Int) -> Bool {
+  @drawn == picks.size
+    and @fingerprint == fingerprint_of(picks)
+    and @groups.size == recipe.groups.size
+    and (every pick in picks { 0 <= pick.group < @groups.size })
+    and every group, shown in @groups {
+      shown.places == places_due(recipe.shares(), size, group)
+        and shown.drawn == draw.in_group(picks, group)
+        and shown.explains_empty_places()
+    }
+}
 
 pub data Version { extent: Extent, outcome: Outcome, saved_at: Moment }
 
@@ -58,39 +78,11 @@ fn Sample.keeps_split_of(self, earlier: Sample) -> Bool {
   @split is some(now) and now.portions == was.portions and now.dealt.starts_with(was.dealt)
 }
 
-// A version that has been drawn but not saved. Drawing reads the whole corpus, which would hold up
-// other writers if it were done in a change.
-pub data Draft { number: Int, extent: Extent, outcome: Outcome, added: List<Pick> }
-
-pub fn Sample.draft(self, pools: [Pool], extent: Extent) -> Draft {
-  claim draw.has_no_file_twice(@picks + result.added)
-  claim every journal: Int {
-    draw.from_journal(@picks + result.added, journal) <= extent.journal_cap
-  }
-
-  order = place_order(@recipe.groups.map(group => group.share), extent.size)
-  picks = draw.draw(@picks, pools.map(pool => pool.queue), order, extent.journal_cap)
-  in_sample = Drawn(picks)
-  groups = List.filled_by(pools.size, group => {
-    places = order.count(it => it == group)
-    drawn = picks.count(pick => pick.group == group)
-    if drawn == places { return GroupOutcome { places, drawn, shortage: none } }
-    GroupOutcome {
-      places,
-      drawn,
-      shortage: shortage.explain(pools[group], in_sample, places - drawn),
-    }
-  })
-
-  outcome = Outcome { drawn: picks.size, fingerprint: fingerprint(picks), groups }
-  Draft { number: @versions.size + 1, extent, outcome, added: picks[@picks.size..] }
-}
-
 pub fn Sample.add_version(edit self, draft: Draft, now: Moment) {
-  require draft.number == @versions.size + 1
-  claim @picks == old @picks + draft.added and @contains(old self)
+  require draft.follows(self)
+  claim @picks == draft.picks and @contains(old self)
 
-  @picks.extend(draft.added)
+  @picks.extend(draft.picks[draft.kept..])
   @versions.push(Version { extent: draft.extent, outcome: draft.outcome, saved_at: now })
   if edit @split is some(split) { split.deal(@picks) }
 }
@@ -108,12 +100,4 @@ pub fn Sample.split_into(edit self, portions: Portions) -> Bool {
   split.deal(@picks)
   @split = split
   true
-}
-
-// The SHA-256 of the files' own, one to a line, in the order that they were drawn.
-fn fingerprint(picks: [Pick]) -> Text {
-  var hash = sha256.Sha256.new()
-  for pick in picks { hash.add("{pick.sha256}\n") }
-
-  codec.hex(hash.digest())
 }

@@ -6,9 +6,9 @@ import server/slots
 import server/verbs { Verbs }
 import ./article { Label, Line }
 import ./corpus_routes { Paging }
-import ./pool
+import ./draft { Draft }
 import ./recipe { Criteria, Groups, Recipe }
-import ./sample { Draft, Extent, JournalCap, Sample, SampleSize }
+import ./sample { Extent, JournalCap, Sample, SampleSize }
 import ./sample_views { SampleView, sample_view, version_view }
 import ./split { Portions }
 import ./state { State, database }
@@ -74,7 +74,7 @@ fn create(caller: SignedIn<Text>, request: Request, new: NewSample) -> Response 
   empty = Sample { owner: caller.id, title: new.title, recipe: new.recipe() }
   draft = take_turn(() => database.read(request, state => {
     edition = edition_to_use(state, new.edition)
-    draft_of(state, empty, Extent { size: new.size, journal_cap: new.journal_cap, edition })
+    Draft(state.articles, empty, Extent { size: new.size, journal_cap: new.journal_cap, edition })
   }))
 
   database.write(request, caller, (state, tx) => {
@@ -105,7 +105,7 @@ fn enlarge(caller: SignedIn<Text>, request: Request, id: Str, asked: Enlargement
       edition: edition_to_use(state, asked.edition),
     }
 
-    if extent.is_at_least(current) { some(draft_of(state, sample, extent)) } else { none }
+    if extent.is_at_least(current) { some(Draft(state.articles, sample, extent)) } else { none }
   }))
 
   database.write(request, caller, (state, tx) => {
@@ -127,7 +127,7 @@ fn check_follows(sample: Sample, draft: Draft) {
     fail error.conflict("another request enlarged the sample first", code: "enlarged_meanwhile")
   }
 
-  if draft.added.is_empty() and draft.extent.size == sample.latest().extent.size {
+  if draft.picks.size == sample.picks.size and draft.extent.size == sample.latest().extent.size {
     fail error.conflict("there's nothing to add at this size", code: "nothing_to_add")
   }
 
@@ -165,10 +165,6 @@ fn edition_to_use(state: State, asked: Size?) -> Int {
     code: "no_such_edition",
   )
   edition
-}
-
-fn draft_of(state: State, sample: Sample, extent: Extent) -> Draft {
-  sample.draft(pool.gather(state.articles, sample.recipe, extent.edition), extent)
 }
 
 fn take_turn<T>(work: fn() -> T fails error.Error) -> T {
