@@ -4,7 +4,9 @@ import json { Json }
 import server/attachments
 import server/http { Created, Reply, Request, Response, SignedIn, Staff }
 import server/rules
+import server/saved_state
 import server/verbs { Verbs }
+import ./access
 import ./article {
   Article, Description, Extension, Facets, Label, Line, Withdrawal, Year, label_key,
 }
@@ -78,6 +80,11 @@ fn NewArticle.describe(self, file: attachments.File, journal_id: Int) -> Descrip
   }
 }
 
+// `Staff` has already refused others, but the proof of `State.rules` only sees the change itself.
+fn check_curator(tx: saved_state.Tx) {
+  if tx.role < access.curator_role { fail error.forbidden("only curators change the corpus") }
+}
+
 // The body is the file, and the query describes it.
 fn upload(curator: Staff<Text>, edit out: http.Stream, request: Request, new: NewArticle) {
   attachments.receive(
@@ -88,7 +95,8 @@ fn upload(curator: Staff<Text>, edit out: http.Stream, request: Request, new: Ne
     edit out,
     database,
     (_, tx) => tx.user_id,
-    (state, _, file) => {
+    (state, tx, file) => {
+      check_curator(tx)
       error.check(file.blob.size > 0, "the file is empty", code: "empty_file")
       if state.articles.find(it => it.available_file, file.sha256) is some((id, _)) {
         fail error.conflict("article {id} already has this file", code: "duplicate_file")
@@ -111,6 +119,7 @@ data Notice is Json { reason: Line }
 // Withdrawing an article again changes nothing.
 fn withdraw(curator: Staff<Text>, request: Request, id: Int, notice: Notice) -> Response {
   database.write(request, curator, (state, tx) => {
+    check_curator(tx)
     tx.allow_when_full()
     var article = error.found(state.articles.get(id))
     if article.status is :available(_) {

@@ -78,7 +78,7 @@ fn create(caller: SignedIn<Text>, request: Request, new: NewSample) -> Response 
   }))
 
   database.write(request, caller, (state, tx) => {
-    var sample = copy empty
+    var sample = Sample { ..empty, owner: tx.user_id }
     sample.add_version(draft, tx.now)
     id = tx.new_id()
     view = version_view(state.articles, id, sample, 1)

@@ -53,7 +53,8 @@ pub State is saved_state.Stored {
       and journal_ids.all_changes(before.journal_ids, (_, _, _) => false)
 
     by_curator = corpus_is_unchanged or tx.role >= access.curator_role
-    tx.guard_rule("only curators change the corpus", by_curator)
+    kept_by_curator = tx.keeps_rule("only curators change the corpus", by_curator)
+    proved require kept_by_curator
 
     keeps_history = edition >= before.edition
       and articles.all_changes(before.articles, (id, was, now) => {
@@ -61,16 +62,19 @@ pub State is saved_state.Stored {
           and before.edition < changed_in <= edition
       })
 
-    tx.guard_rule("an earlier edition of the corpus never changes", keeps_history)
-    tx.guard_rule(
-      "a journal keeps its id",
-      journal_ids.all_old_rows(before.journal_ids, _ => false),
-    )
+    kept_keeps_history =
+      tx.keeps_rule("an earlier edition of the corpus never changes", keeps_history)
+    proved require kept_keeps_history
+
+    same_ids = journal_ids.all_old_rows(before.journal_ids, _ => false)
+    kept_same_ids = tx.keeps_rule("a journal keeps its id", same_ids)
+    proved require kept_same_ids
 
     by_owner = samples.all_old_rows(before.samples, sample => sample.owner == tx.user_id)
       and samples.all_new_values(before.samples, sample => sample.owner, id => id == tx.user_id)
 
-    tx.guard_rule("only its owner changes a sample", by_owner)
+    kept_by_owner = tx.keeps_rule("only its owner changes a sample", by_owner)
+    proved require kept_by_owner
 
     only_grows = samples.all_changes(before.samples, (_, was, now) => {
       later = now else return false
@@ -78,7 +82,8 @@ pub State is saved_state.Stored {
       later.contains(earlier)
     })
 
-    tx.guard_rule("a sample only grows", only_grows)
+    kept_only_grows = tx.keeps_rule("a sample only grows", only_grows)
+    proved require kept_only_grows
 
     no_repeats = samples.all_changes(before.samples, (_, _, now) => {
       sample = now else return true
