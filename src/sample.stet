@@ -64,6 +64,27 @@ pub fn Sample.latest(self) -> read Version {
   @versions.last() else panic("a saved sample has a version")
 }
 
+// What's true of every saved sample. Gaps count like any other pick, so nothing can be added in
+// place of one.
+pub spec fn Sample.is_sound(self) -> Bool {
+  @recipe.has_separate_groups()
+    and draw.has_no_file_twice(@picks)
+    and @picks.size == (@versions.last()?.outcome.drawn else 0)
+    and (every version in @versions { version.is_sound(@picks, @recipe) })
+    and (every at in 1..@versions.size {
+      @versions[at - 1].outcome.drawn <= @versions[at].outcome.drawn
+    })
+    and if @split is some(split) { split.covers(@picks.size) } else { true }
+}
+
+// `picks` are the whole sample's, and may go on past this version.
+pub spec fn Version.is_sound(self, picks: [Pick], recipe: Recipe) -> Bool {
+  @outcome.drawn <= picks.size
+    and @outcome.describes(picks[..@outcome.drawn], recipe, @extent.size)
+    and draw.is_within_cap(picks[..@outcome.drawn], @extent.journal_cap)
+    and every group in @outcome.groups { group.drawn <= group.places }
+}
+
 // Returns whether everything that could have been cited of `earlier` is still the same.
 pub fn Sample.contains(self, earlier: Sample) -> Bool {
   @title == earlier.title
@@ -80,7 +101,21 @@ fn Sample.keeps_split_of(self, earlier: Sample) -> Bool {
 
 pub fn Sample.add_version(edit self, draft: Draft, now: Moment) {
   require draft.follows(self)
-  claim @picks == draft.picks and @contains(old self)
+  require @versions.is_empty() or draft.extent.is_at_least(@latest().extent)
+  claim @picks == draft.picks and @contains(old self) and @owner == old @owner
+  claim @versions
+    == old @versions + [Version { extent: draft.extent, outcome: draft.outcome, saved_at: now }]
+  claim if (old self).is_sound() { @is_sound() }
+
+  proof {
+    if @versions.last() is some(last) {
+      apportion.a_larger_size_takes_no_place_away(
+        @recipe.shares(),
+        last.extent.size,
+        draft.extent.size,
+      )
+    }
+  }
 
   @picks.extend(draft.picks[draft.kept..])
   @versions.push(Version { extent: draft.extent, outcome: draft.outcome, saved_at: now })
@@ -93,6 +128,7 @@ pub fn Sample.split_into(edit self, portions: Portions) -> Bool {
   claim @contains(old self) and @picks == old @picks
   claim result == (@split is some(now) and now.portions == portions)
   claim if old @split is none { result }
+  claim if (old self).is_sound() { @is_sound() }
 
   if @split is some(existing) { return existing.portions == portions }
 

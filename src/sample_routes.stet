@@ -70,15 +70,22 @@ fn NewSample.recipe(self) -> Recipe {
   }
 }
 
+// The proof of a change only knows the types of what its closure captures, so this carries a claim.
+type Blank { title: Text, recipe: Recipe }
+  claim @recipe.has_separate_groups()
+
+fn Blank.owned_by(self, owner: Str) -> Sample { Sample { owner, title: @title, recipe: @recipe } }
+
 fn create(caller: SignedIn<Text>, request: Request, new: NewSample) -> Response {
-  empty = Sample { owner: caller.id, title: new.title, recipe: new.recipe() }
+  blank = Blank { title: new.title, recipe: new.recipe() }
   draft = take_turn(() => database.read(request, state => {
     edition = edition_to_use(state, new.edition)
-    Draft(state.articles, empty, Extent { size: new.size, journal_cap: new.journal_cap, edition })
+    extent = Extent { size: new.size, journal_cap: new.journal_cap, edition }
+    Draft(state.articles, blank.owned_by(caller.id), extent)
   }))
 
   database.write(request, caller, (state, tx) => {
-    var sample = Sample { ..empty, owner: tx.user_id }
+    var sample = blank.owned_by(tx.user_id)
     sample.add_version(draft, tx.now)
     id = tx.new_id()
     view = version_view(state.articles, id, sample, 1)

@@ -17,6 +17,10 @@ fn has_unique_names(portions: [Portion]) -> Bool {
 // exactly one portion.
 pub data Split { portions: Portions, dealt: List<Int> = [] }
 
+pub spec fn Split.covers(self, picks: Int) -> Bool {
+  @dealt.size == picks and every portion in @dealt { 0 <= portion < @portions.size }
+}
+
 // Deals the picks that haven't been dealt yet. Each goes to the portion that's furthest behind, in
 // the whole sample and in the pick's group. Dealing in rotation would be simpler, but groups take
 // places in rotation too, so a portion could end up with just one group.

@@ -38,6 +38,14 @@ pub type State {
 
 pub State is store.Tables
 
+spec fn State.is_valid(self) -> Bool {
+  every id: Text {
+    if @samples.row(id) is some(sample) { sample.versions.size > 0 and sample.is_sound() }
+  }
+}
+
+pub proof fn a_new_state_is_valid() { claim State {}.is_valid() }
+
 pub const database = saved_state.Database<State>.new()
 
 pub State is saved_state.Stored {
@@ -110,6 +118,12 @@ pub State is saved_state.Stored {
       within_quota,
       message: "You may keep 1,000 samples, with 2,000,000 articles between them.",
     )
+
+    // No route can save a sample that isn't sound, so none can break these rules either.
+    if not tx.skips_proof {
+      proved require if before.is_valid() { after.is_valid() }
+      proved require if before.is_valid() { no_repeats and all_dealt }
+    }
   }
 }
 
