@@ -37,6 +37,12 @@ pub spec fn places_due(shares: [Share], size: Int, group: Int) -> Int {
   quota_order(shares, size).count(it => it == group)
 }
 
+// Whether `places` is the group's exact share of `size`, rounded up or down.
+pub spec fn is_within_one(places: Int, shares: [Share], size: Int, group: Int) -> Bool {
+  0 <= group < shares.size
+    and (places - 1) * shares.sum() < shares[group] * size < (places + 1) * shares.sum()
+}
+
 pub proof fn a_larger_size_takes_no_place_away(shares: [Share], size: Int, larger: Int) {
   require size <= larger
   claim quota_order(shares, size).is_prefix_of(quota_order(shares, larger))
@@ -55,13 +61,8 @@ pub fn place_order(shares: [Share], size: Places) -> List<Int> {
   claim result == quota_order(shares, size)
   claim result.size == size and every group in result { 0 <= group < shares.size }
 
-  // Each group gets its exact share, rounded up or down.
   claim every group in 0..shares.size {
-    (result.count(it => it == group) - 1) * shares.sum() < shares[group] * size
-  }
-
-  claim every group in 0..shares.size {
-    shares[group] * size < (result.count(it => it == group) + 1) * shares.sum()
+    is_within_one(result.count(it => it == group), shares, size, group)
   }
 
   total = shares.sum(share => Int(share))

@@ -2,8 +2,9 @@
 import server/attachments
 import ./article { Article, Description, Facets, Status, Withdrawal }
 import ./draw { Pick }
+import ./fingerprint { fingerprint }
 import ./recipe { Criteria, Group, Recipe }
-import ./sample { Extent, Outcome, Sample, Version }
+import ./sample { Extent, GroupOutcome, Outcome, Sample, Version }
 
 pub fn article(contents: Str, field: Str = "biology") -> Article {
   file = attachments.fake_file(contents)
@@ -28,12 +29,13 @@ pub fn pick(id: Int, group: Int = 0) -> Pick {
   Pick { article: id, sha256: "file {id}", journal: id, group }
 }
 
-// Adds a version with these picks, and no check of them.
+// Adds a version with these picks to a sample of one group, and no check of them.
 pub fn grow(edit sample: Sample, added: [Pick]) {
-  drawn = sample.picks.size + added.size
-  extent = Extent { size: drawn, journal_cap: 1, edition: 0 }
-  outcome = Outcome { drawn, fingerprint: "", groups: [] }
   sample.picks.extend(added)
+  drawn = sample.picks.size
+  extent = Extent { size: drawn, journal_cap: 1, edition: 0 }
+  groups: List<GroupOutcome> = [GroupOutcome { places: drawn, drawn, shortage: none }]
+  outcome = Outcome { drawn, fingerprint: fingerprint(sample.picks), groups }
   sample.versions.push(Version { extent, outcome, saved_at: Moment.epoch() })
   if edit sample.split is some(split) { split.deal(sample.picks) }
 }

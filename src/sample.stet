@@ -39,6 +39,7 @@ pub spec fn Outcome.describes(self, picks: [Pick], recipe: Recipe, size: Int) ->
     and (every pick in picks { 0 <= pick.group < @groups.size })
     and every group, shown in @groups {
       shown.places == places_due(recipe.shares(), size, group)
+        and apportion.is_within_one(shown.places, recipe.shares(), size, group)
         and shown.drawn == draw.in_group(picks, group)
         and shown.explains_empty_places()
     }

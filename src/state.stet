@@ -3,6 +3,7 @@ import server/saved_state { Tx }
 import server/store
 import ./access
 import ./article { Article }
+import ./audit
 import ./sample { Sample }
 
 const max_samples_per_member = 1_000
@@ -108,6 +109,15 @@ pub State is saved_state.Stored {
 
     tx.guard_rule("each pick of a split sample is in one portion", all_dealt)
 
+    true_counts = new_versions_pass(before, after, audit.has_true_counts)
+    tx.guard_rule("a version's counts and fingerprint are those of its picks", true_counts)
+
+    within_cap = new_versions_pass(before, after, audit.keeps_to_caps)
+    tx.guard_rule("no journal is over a version's cap", within_cap)
+
+    within_places = new_versions_pass(before, after, audit.keeps_to_places)
+    tx.guard_rule("each group keeps to its share of the places", within_places)
+
     within_quota = samples.all_changes(before.samples, (_, _, _) => {
       samples.count_by(it => it.owner, tx.user_id) <= max_samples_per_member
         and samples.sum_by(it => it.owner, tx.user_id) <= max_picks_per_member
@@ -123,8 +133,17 @@ pub State is saved_state.Stored {
     if not tx.skips_proof {
       proved require if before.is_valid() { after.is_valid() }
       proved require if before.is_valid() { no_repeats and all_dealt }
+      proved require if before.is_valid() { true_counts and within_cap and within_places }
     }
   }
+}
+
+// `rule` is given each sample that changed, and how many versions it had before.
+inline fn new_versions_pass(before: State, after: State, rule: fn(Sample, Size) -> Bool) -> Bool {
+  after.samples.all_changes(before.samples, (_, was, now) => {
+    sample = now else return true
+    rule(sample, was?.versions.size else 0)
+  })
 }
 
 // An article may be added, and later withdrawn. Returns none for any other change.

@@ -2,6 +2,7 @@
 // would notice if a rule were weakened or removed.
 import ./draw { Pick }
 import ./made_up
+import ./sample { Version }
 import ./split { Portion, Split }
 
 fn halves(dealt: [Int]) -> Split {
@@ -119,4 +120,47 @@ test "each pick of a split sample is in one portion" {
   })
 
   expect broken == "each pick of a split sample is in one portion"
+}
+
+// Adds a good version, and then spoils it.
+fn broken_by_spoiling(added: Pick, spoil: fn(edit Version)) -> Text {
+  broken_by_editing("ann", sample => {
+    made_up.grow(edit sample, [added])
+    spoil(edit sample.versions[1])
+  })
+}
+
+test "a version's counts and fingerprint are those of its picks" {
+  (rule, third) = ("a version's counts and fingerprint are those of its picks", made_up.pick(3))
+  expect broken_by_spoiling(third, _ => {}) == ""
+  expect broken_by_spoiling(third, it => it.outcome.drawn = each(2, 4)) == rule
+  expect broken_by_spoiling(third, it => it.outcome.fingerprint = "x") == rule
+  expect broken_by_spoiling(third, it => it.outcome.groups[0].drawn = 2) == rule
+  expect broken_by_spoiling(made_up.pick(3, group: 1), it => it.outcome.groups[0].drawn = 2) == rule
+
+  with_no_version = broken_by_editing("ann", sample => {
+    made_up.grow(edit sample, [third])
+    sample.versions.truncate(1)
+  })
+
+  expect with_no_version == rule
+}
+
+test "no journal is over a version's cap" {
+  same_journal = Pick { ..made_up.pick(3), journal: 1 }
+  expect broken_by_spoiling(same_journal, it => it.extent.journal_cap = 2) == ""
+  expect broken_by_spoiling(same_journal, _ => {}) == "no journal is over a version's cap"
+}
+
+test "each group keeps to its share of the places" {
+  (rule, third) = ("each group keeps to its share of the places", made_up.pick(3))
+  expect broken_by_spoiling(third, it => it.extent.size = each(2, 4)) == rule
+
+  // Article 2 is a gap, and this would put another in its place.
+  replacing_gap = broken_by_spoiling(third, version => {
+    version.extent.size = 2
+    version.outcome.groups[0].places = 2
+  })
+
+  expect replacing_gap == rule
 }
