@@ -7,6 +7,7 @@ import ./article { Article }
 import ./corpus_routes { ArticleView, article_view }
 import ./draw { Pick }
 import ./sample { Sample }
+import ./split { Split }
 import ./state { Articles }
 
 // `since` is a version that the reader already has, whose articles are left out.
@@ -15,8 +16,48 @@ pub data Subset { since: Int? = none, portion: Text? = none }
 // An empty `portion` is refused, so that a script with an unset variable doesn't get every portion.
 pub Subset is http.Query { null_is_none = false }
 
+// Whether the sample has the version, and whatever `subset` names.
+spec fn can_list(sample: Sample, number: Int, subset: Subset) -> Bool {
+  1 <= number <= sample.versions.size
+    and (if subset.since is some(since) { 1 <= since <= number } else { true })
+    and if subset.portion is some(name) {
+      sample.split is some(split) and any portion in split.portions { portion.name == name }
+    } else {
+      true
+    }
+}
+
+spec fn is_in_version(sample: Sample, number: Int, at: Int) -> Bool {
+  1 <= number <= sample.versions.size and 0 <= at < sample.versions[number - 1].outcome.drawn
+}
+
+spec fn is_in_portion(sample: Sample, name: Str, at: Int) -> Bool {
+  sample.split is some(split)
+    and 0 <= at < split.dealt.size
+    and 0 <= split.dealt[at] < split.portions.size
+    and split.portions[split.dealt[at]].name == name
+}
+
+spec fn is_asked_for(sample: Sample, number: Int, subset: Subset, at: Int) -> Bool {
+  is_in_version(sample, number, at)
+    and not (subset.since is some(since) and is_in_version(sample, since, at))
+    and if subset.portion is some(name) { is_in_portion(sample, name, at) } else { true }
+}
+
+spec fn is_rising(listed: [Int]) -> Bool {
+  every later in 0..listed.size {
+    every earlier in 0..later { listed[earlier] < listed[later] }
+  }
+}
+
 // Returns the positions in `sample.picks` that the reader asked for.
 pub fn positions(sample: Sample, number: Int, subset: Subset) -> List<Int> {
+  claim succeeds == can_list(sample, number, subset)
+  claim if succeeds { is_rising(result) }
+  claim if succeeds {
+    every at: Int { result.has(at) == is_asked_for(sample, number, subset, at) }
+  }
+
   end = error.found(sample.version(number)).outcome.drawn
   var start = 0
   if subset.since is some(since) {
@@ -25,13 +66,65 @@ pub fn positions(sample: Sample, number: Int, subset: Subset) -> List<Int> {
   }
 
   listed = List.filled_by(end - start, offset => start + offset)
+  prove every at in start..end { listed[at - start] == at and listed.has(at) }
   name = subset.portion else return listed
   split = sample.split
     else fail error.bad_request("the sample hasn't been split", code: "no_such_portion")
-  portion = split.portions.find_where(it => it.name == name)
-    else fail error.bad_request("the sample has no such portion", code: "no_such_portion")
+  error.check(
+    split.portions.any(it => it.name == name),
+    "the sample has no such portion",
+    code: "no_such_portion",
+  )
 
-  listed.filter(at => split.dealt[at] == portion)
+  in_portion = listed.filter(at => split.portions[split.dealt[at]].name == name)
+  prove every at in start..end {
+    if is_in_portion(sample, name, at) { in_portion.has(at) }
+  }
+
+  in_portion
+}
+
+pub proof fn portions_share_no_file(sample: Sample, first: (Int, Subset), second: (Int, Subset)) {
+  require sample.is_sound()
+  require first.1.portion is some(one) and second.1.portion is some(other) and one != other
+
+  // This holds even between two versions.
+  claim if positions(sample, first.0, first.1) returns ones
+      and positions(sample, second.0, second.1) returns others {
+    every a in ones {
+      every b in others { sample.picks[a].sha256 != sample.picks[b].sha256 }
+    }
+  }
+}
+
+pub proof fn portions_make_up_the_version(sample: Sample, number: Int, split: Split, at: Int) {
+  require sample.is_sound(), sample.split == split
+  claim is_asked_for(sample, number, Subset {}, at) == any portion in split.portions {
+    is_asked_for(sample, number, Subset { portion: portion.name }, at)
+  }
+}
+
+pub proof fn since_gives_what_was_added(sample: Sample, since: Int, number: Int, portion: Text?) {
+  require sample.is_sound(), 1 <= since <= number
+  claim if positions(sample, since, Subset { portion }) returns had
+      and positions(sample, number, Subset { since, portion }) returns added
+      and positions(sample, number, Subset { portion }) returns whole {
+    whole == had + added
+  }
+
+  if positions(sample, since, Subset { portion }) returns had
+      and positions(sample, number, Subset { since, portion }) returns added
+      and positions(sample, number, Subset { portion }) returns whole {
+    prove sample.versions[since - 1].outcome.drawn <= sample.versions[number - 1].outcome.drawn
+    prove every a in had {
+      every b in added { a < b }
+    }
+
+    prove is_rising(had + added)
+    prove every at in whole { had.has(at) or added.has(at) }
+    prove every at in had + added { whole.has(at) }
+    same_members_sorted(whole, had + added, (a, b) => a < b)
+  }
 }
 
 pub fn article_at(articles: Articles, id: Int) -> Article {
