@@ -47,7 +47,15 @@ pub type Status = available(attachments.File) | withdrawn(Withdrawal)
 
 pub data Article { description: Description, status: Status }
 
-pub fn Article.file_name(self, id: Int) -> Text { "{id}.{@description.extension}" }
+pub spec fn Article.name_as(self, id: Int) -> [u8] {
+  signed_decimal(id) + ['.'] + @description.extension.bytes
+}
+
+pub fn Article.file_name(self, id: Int) -> Text {
+  claim result == @name_as(id)
+
+  "{id}.{@description.extension}"
+}
 
 pub fn Article.is_withdrawn_by(self, edition: Int) -> Bool {
   @status is :withdrawn(withdrawal) and withdrawal.edition <= edition

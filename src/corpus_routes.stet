@@ -11,7 +11,7 @@ import ./article {
   Article, Description, Extension, Facets, Label, Line, Withdrawal, Year, label_key,
 }
 import ./census { Census }
-import ./state { database }
+import ./state { Articles, State, database }
 
 const max_file_bytes = 100 << 20
 
@@ -42,7 +42,25 @@ pub data ArticleView is Json {
 
 pub data WithdrawalView { at: Moment, reason: Text }
 
+// Whether it names the article, and has a file if that's available, or else says why it's gone.
+pub spec fn ArticleView.shows(self, id: Int, article: Article) -> Bool {
+  description = article.description
+  @id == id
+    and @title == description.title
+    and @journal == description.journal
+    and @sha256 == description.sha256
+    and match article.status {
+      :available(_) => @withdrawn is none and @file is some(name) and name == article.name_as(id)
+      :withdrawn(withdrawal) => @file is none
+        and @withdrawn is some(shown)
+        and shown.reason == withdrawal.reason
+        and shown.at == withdrawal.at
+    }
+}
+
 pub fn article_view(id: Int, article: Article) -> ArticleView {
+  claim result.shows(id, article)
+
   Description { title, journal, facets, sha256, bytes, .. } = article.description
   Facets { field, year, language, terms } = facets
   (file, withdrawn): (Text?, WithdrawalView?) = match article.status {
@@ -155,13 +173,35 @@ fn show_census(_: SignedIn<Text>, request: Request) -> Census {
 }
 
 // Files go by name, and not by id, so that a client saves each under the name in its URL.
-fn download(_: SignedIn<Text>, edit out: http.Stream, request: Request, name: Str) {
+fn file_named(articles: Articles, name: Str) -> attachments.File {
+  claim if succeeds {
+    any id: Int {
+      articles.row(id) is some(article)
+        and name == article.name_as(id)
+        and article.status is :available(file)
+        and file == result
+    }
+  }
+
   id = error.found(name.cut('.').0.to_int())
-  article = error.found(database.state().articles.get(id))
+  article = error.found(articles.get(id))
   if name != article.file_name(id) { fail error.not_found() }
 
   :available(file) =
     article.status else fail error.new(410, "article {id} was withdrawn", code: "withdrawn")
+  file
+}
+
+fn download(_: SignedIn<Text>, edit out: http.Stream, request: Request, name: Str) {
+  claim before attachments.send(_, _, sent, _, _, _) {
+    last saved_state.Database<State>.state returned state
+      and last file_named(articles, asked) returned found
+      and identical(articles, state.articles)
+      and asked == name
+      and sent == found
+  }
+
+  file = file_named(database.state().articles, name)
   attachments.send(
     request,
     database.upload_folder(),
@@ -169,5 +209,9 @@ fn download(_: SignedIn<Text>, edit out: http.Stream, request: Request, name: St
     "application/octet-stream",
     name,
     edit out,
-  )
+  ) catch failure {
+    // A withdrawal may have deleted the file since it was looked up, and then the reply is 410.
+    _ = file_named(database.state().articles, name)
+    fail failure
+  }
 }

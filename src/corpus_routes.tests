@@ -94,6 +94,22 @@ test "a withdrawn article keeps its name and its first reason, and its file is d
   })
 }
 
+test "a download that overlaps a withdrawal gets the whole file or none, and a later one gets none" {
+  with_server(() => {
+    (keeper, ann) = (admin(), sign_up("ann"))
+    _ = scene.upload(keeper, "abc")
+    replies = simulate(only: [], () => tasks.map_index(12, n => {
+      if n == 0 { expect scene.withdraw(keeper, 1).status() == 200 }
+      ann.get("/files/1.pdf")
+    }))
+
+    expect replies[0].status() == 410
+    for reply in replies {
+      expect reply.status() == 410 or (reply.status() == 200 and reply.body == "abc")
+    }
+  })
+}
+
 test "a withdrawn article's file can be uploaded again, as a new article" {
   with_server(() => {
     keeper = admin()

@@ -17,6 +17,10 @@ import ./corpus_routes
 import ./sample_routes
 import ./state { database }
 
+// Only `download` sends a file, and its claim says that it's never a withdrawn article's.
+claim never uses attachments.send except [corpus_routes.download]
+claim never uses attachments.show
+
 fn add_routes(edit router: http.Router<Text>) {
   accounts.add_routes(edit router)
   corpus_routes.add_routes(edit router)

@@ -131,39 +131,82 @@ pub fn article_at(articles: Articles, id: Int) -> Article {
   articles.get(id) else panic("articles are never removed")
 }
 
+pub spec fn is_gap(articles: Articles, pick: Pick) -> Bool {
+  articles.row(pick.article) is some(article) and article.status is :withdrawn(_)
+}
+
 pub fn count_gaps(articles: Articles, picks: [Pick]) -> Int {
+  claim result == picks.count(pick => is_gap(articles, pick))
+
   picks.count(pick => article_at(articles, pick.article).status is :withdrawn(_))
 }
 
 // Positions are shown from 1.
 pub data Entry { position: Int, group: Text, portion: Text?, article: ArticleView }
 
+// Whether it shows the pick at this position, with that pick's own article, withdrawn or not.
+spec fn Entry.shows(self, articles: Articles, sample: Sample, at: Int) -> Bool {
+  if not (0 <= at < sample.picks.size) { return false }
+  pick = sample.picks[at]
+  @position == at + 1
+    and sample.recipe.groups.get(pick.group) is some(group)
+    and @group == group.name
+    and (if @portion is some(name) {
+      is_in_portion(sample, name, at)
+    } else {
+      sample.split is none
+    })
+    and articles.row(pick.article) is some(article)
+    and @article.shows(pick.article, article)
+}
+
 pub data Page is Json { entries: List<Entry>, next: Int? }
 
 pub fn page(articles: Articles, sample: Sample, listed: [Int], from: Int, limit: Size) -> Page {
-  rest = listed[listed.partition_point(at => at + 1 < from)..]
-  entries = rest.first_items(limit).map(at => {
-    pick = sample.picks[at]
-    group = sample.recipe.groups[pick.group].name
-    Entry {
-      position: at + 1,
-      group,
-      portion: if sample.split is some(split) {
-        split.portions[split.dealt[at]].name
+  claim if is_rising(listed) {
+    wanted = listed[listed.count(at => at + 1 < from)..]
+    result.entries.size == min(wanted.size, limit)
+      and (every n, entry in result.entries { entry.shows(articles, sample, wanted[n]) })
+      and if wanted.size > limit {
+        result.next is some(next) and next == wanted[limit] + 1
       } else {
-        none
-      },
-      article: article_view(pick.article, article_at(articles, pick.article)),
-    }
-  })
+        result.next is none
+      }
+  }
 
+  rest = listed[listed.partition_point(at => at + 1 < from)..]
+  entries = rest.first_items(limit).map(at => entry_at(articles, sample, at))
   Page { entries, next: rest.get(limit).map(at => at + 1) }
+}
+
+fn entry_at(articles: Articles, sample: Sample, at: Int) -> Entry {
+  claim result.shows(articles, sample, at)
+
+  pick = sample.picks[at]
+  Entry {
+    position: at + 1,
+    group: sample.recipe.groups[pick.group].name,
+    portion: if sample.split is some(split) { split.portions[split.dealt[at]].name } else { none },
+    article: article_view(pick.article, article_at(articles, pick.article)),
+  }
+}
+
+spec fn checksum_line(articles: Articles, sample: Sample, at: Int) -> [u8] {
+  pick = sample.picks.get(at) else return []
+  article = articles.row(pick.article) else return []
+  line = pick.sha256.bytes + "  ".bytes + article.name_as(pick.article) + ['\n']
+  if is_gap(articles, pick) { "# withdrawn: ".bytes + line } else { line }
 }
 
 // This is the format that `sha256sum -c` reads, in which a gap is a comment.
 pub fn checksums(articles: Articles, sample: Sample, listed: [Int]) -> Text {
+  claim every at in listed { checksum_line(articles, sample, at).size > 0 }
+  claim result == listed.flat_map(at => checksum_line(articles, sample, at))
+
   var text = ""
-  for at in listed {
+  for done, at in listed {
+    invariant text == listed[..done].flat_map(it => checksum_line(articles, sample, it))
+
     pick = sample.picks[at]
     article = article_at(articles, pick.article)
     if article.status is :withdrawn(_) { text.add("# withdrawn: ") }

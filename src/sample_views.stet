@@ -77,6 +77,22 @@ pub data VersionView is Json {
 }
 
 pub fn version_view(articles: Articles, id: Str, sample: Sample, number: Int) -> VersionView {
+  claim succeeds == (1 <= number <= sample.versions.size)
+  claim if succeeds {
+    saved = sample.versions[number - 1]
+    result.drawn == saved.outcome.drawn
+      and result.fingerprint == saved.outcome.fingerprint
+      and result.gaps == sample.picks[..result.drawn].count(pick => manifest.is_gap(articles, pick))
+  }
+
+  // These are what a colleague needs to repeat it.
+  claim if succeeds {
+    asked = sample.versions[number - 1].extent
+    result.size == asked.size
+      and result.journal_cap == asked.journal_cap
+      and result.edition == asked.edition
+  }
+
   version = error.found(sample.version(number))
   (extent, outcome) = (version.extent, version.outcome)
   groups = List.filled_by(outcome.groups.size, at => {
