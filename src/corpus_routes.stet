@@ -183,6 +183,14 @@ fn file_named(articles: Articles, name: Str) -> attachments.File {
     }
   }
 
+  claim every id: Int {
+    if articles.row(id) is some(article)
+        and article.status is :available(_)
+        and name == article.name_as(id) {
+      succeeds
+    }
+  }
+
   id = error.found(name.cut('.').0.to_int())
   article = error.found(articles.get(id))
   if name != article.file_name(id) { fail error.not_found() }

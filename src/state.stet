@@ -2,7 +2,7 @@
 import server/saved_state { Tx }
 import server/store
 import ./access
-import ./article { Article }
+import ./article { Article, label_key }
 import ./audit
 import ./sample { Sample }
 
@@ -78,6 +78,19 @@ pub State is saved_state.Stored {
     same_ids = journal_ids.all_old_rows(before.journal_ids, _ => false)
     kept_same_ids = tx.keeps_rule("a journal keeps its id", same_ids)
     proved require kept_same_ids
+
+    // A draw knows a file by this checksum, and a journal by this id.
+    true_descriptions = articles.all_changes(before.articles, (_, _, now) => {
+      article = now else return true
+      :available(file) = article.status else return true
+      article.description.sha256 == file.sha256
+        and journal_ids.get(label_key(article.description.journal))
+          == article.description.journal_id
+    })
+
+    kept_true_descriptions =
+      tx.keeps_rule("an article has its file's checksum and its journal's id", true_descriptions)
+    proved require kept_true_descriptions
 
     by_owner = samples.all_old_rows(before.samples, sample => sample.owner == tx.user_id)
       and samples.all_new_values(before.samples, sample => sample.owner, id => id == tx.user_id)

@@ -65,6 +65,17 @@ test "a journal keeps its id" {
     == "a journal keeps its id"
 }
 
+test "an article has its file's checksum and its journal's id" {
+  rule = "an article has its file's checksum and its journal's id"
+  var article = made_up.article("c")
+  article.description.journal = " CELL"
+  expect broken_by_putting(4, article) == ""
+  expect broken_by_putting(4, Article { ..article, status: made_up.article("d").status }) == rule
+
+  article.description.journal_id = 4
+  expect broken_by_putting(4, article) == rule
+}
+
 fn broken_by_editing(user_id: Str, make_edit: fn(edit Sample)) -> Text {
   broken_rule(user_id, 0, state => {
     _ = state.samples.update("s", sample => make_edit(edit sample))
