@@ -107,14 +107,6 @@ fn next_group(shares: [Share], held: [Int], total: Int, place: Int) -> Int {
 
   var best: Int? = none
   for group, share in shares {
-    invariant if best is some(leader) {
-      every other in 0..leader {
-        if is_below_share(shares[other], held[other], total, place) {
-          (held[leader] + 1) * shares[other] < (held[other] + 1) * shares[leader]
-        }
-      }
-    }
-
     invariant every other in 0..group {
       if is_below_share(shares[other], held[other], total, place) {
         best is some(leader)

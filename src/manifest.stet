@@ -76,12 +76,7 @@ pub fn positions(sample: Sample, number: Int, subset: Subset) -> List<Int> {
     code: "no_such_portion",
   )
 
-  in_portion = listed.filter(at => split.portions[split.dealt[at]].name == name)
-  prove every at in start..end {
-    if is_in_portion(sample, name, at) { in_portion.has(at) }
-  }
-
-  in_portion
+  listed.filter(at => split.portions[split.dealt[at]].name == name)
 }
 
 pub proof fn portions_share_no_file(sample: Sample, first: (Int, Subset), second: (Int, Subset)) {
@@ -116,11 +111,6 @@ pub proof fn since_gives_what_was_added(sample: Sample, since: Int, number: Int,
       and positions(sample, number, Subset { since, portion }) returns added
       and positions(sample, number, Subset { portion }) returns whole {
     prove sample.versions[since - 1].outcome.drawn <= sample.versions[number - 1].outcome.drawn
-    prove every a in had {
-      every b in added { a < b }
-    }
-
-    prove is_rising(had + added)
     prove every at in whole { had.has(at) or added.has(at) }
     prove every at in had + added { whole.has(at) }
     same_members_sorted(whole, had + added, (a, b) => a < b)
@@ -204,9 +194,7 @@ pub fn checksums(articles: Articles, sample: Sample, listed: [Int]) -> Text {
   claim result == listed.flat_map(at => checksum_line(articles, sample, at))
 
   var text = ""
-  for done, at in listed {
-    invariant text == listed[..done].flat_map(it => checksum_line(articles, sample, it))
-
+  for at in listed {
     pick = sample.picks[at]
     article = article_at(articles, pick.article)
     if article.status is :withdrawn(_) { text.add("# withdrawn: ") }

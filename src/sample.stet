@@ -121,6 +121,19 @@ pub fn Sample.add_version(edit self, draft: Draft, now: Moment) {
   @picks.extend(draft.picks[draft.kept..])
   @versions.push(Version { extent: draft.extent, outcome: draft.outcome, saved_at: now })
   if edit @split is some(split) { split.deal(@picks) }
+
+  // The earlier versions still have the same picks.
+  prove if (old self).is_sound() {
+    every version in old @versions {
+      @picks[..version.outcome.drawn] == (old @picks)[..version.outcome.drawn]
+        and version.is_sound(@picks, @recipe)
+    }
+  }
+
+  // No group had more picks than it has places now, so none has after the draw.
+  prove if (old self).is_sound() {
+    every group, shown in draft.outcome.groups { draw.in_group(old @picks, group) <= shown.places }
+  }
 }
 
 // Returns false if it has already been split another way, since a file would then be in different
