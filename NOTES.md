@@ -25,7 +25,8 @@
 ## Other rules
 - A file that an available article has can't be uploaded again. Once that article is withdrawn it
   can, as a new article, which is how a wrong description is corrected.
-- A withdrawal is final, and deletes the file. Withdrawing again keeps the first reason.
+- A withdrawal is final, and deletes the file. Withdrawing again keeps the first reason. A download
+  that had already begun may still finish.
 - Fields, languages, terms and journals are compared without regard to case or to spaces at either
   end. Other variants, such as "en" and "english", are different.
 - Samples are never deleted, since they may have been cited, and neither are accounts.

@@ -90,24 +90,54 @@ newline, including the gaps. To repeat a sample, send its recipe with its first 
 `journal_cap` and `edition`, and enlarge it with those of each later version.
 
 ## What's checked
-**Proved**
-- Each group's number of places is its exact share, rounded up or down.
-- No article can meet the criteria of two of a sample's groups.
-- A draw keeps all of the earlier picks in order, has no file twice, puts no journal over the cap,
-  and adds nothing to a group beyond its places. It leaves a place empty only if no article in that
-  group's queue could be added. Finding the articles for the queues is only tested.
-- Adding a version or a split leaves the earlier picks, versions and portions as they were.
+**Proved for every route,** including any that's added later
+- Only curators change the corpus. An earlier edition of it never changes, so a withdrawal is final.
+  An article is saved with its file's checksum and its journal's id.
+- Only its owner changes a sample, and it only grows: earlier picks, versions and portions stay.
+- A saved sample has no file twice. Once it's split, each pick is in one portion.
+- In each version, no journal is over the cap, and no group has more picks than places. Gaps count
+  toward both, so nothing can be added in place of one.
+- A group's places are those of step 2, which is its exact share rounded up or down. A larger size
+  never takes one away. No article can meet the criteria of two groups.
+- A version's counts and fingerprint are those of its picks. A group has a shortage just when it has
+  empty places, and that says how many.
+
+The last four are proved from an empty store, so they take samples that an earlier release saved on
+trust. All of the proofs take the library's word for how the store keeps rows.
+
+**Proved of a draw**
+- A group's queue has every article of that edition that meets its criteria and `only` and hadn't
+  been withdrawn by then, and no others. A draw adds only those.
+- A place is left empty only if each of those has a file that the sample already has, or a journal
+  that's at the cap.
+
+**Proved of what a reader gets**
+- A list has just the picks of the version, portion and `since` that were asked for, in order. It's
+  refused only if one of those doesn't exist, or `since` is after the version.
+- Two portions share no file, and together the portions make up the version. An earlier version's
+  list, followed by what `since` gives, is the later version's.
+- A manifest names a withdrawn article in its place, with its reason and no file. The checksums have
+  it as a comment, and the version counts it as a gap.
+- A download sends only the file of the article that it names, and only if that article was available
+  when it was looked up.
+
+Apart from the download's, the proofs of a draw and of a list are about the functions that work them
+out. That the routes pass them what was asked for, and send what they return, is only tested.
 
 **Checked on every change, before it's saved**
-- Only curators change the corpus, and an earlier edition of it never changes.
-- Only its owner changes a sample. It only grows, and has no file twice. Once it's split, each pick
-  is in one portion, and stays there.
+- A member's quota, and that a new version was drawn from the sample as it is now.
+- The rules for every route, as a second defense. For a version's places, this only checks that each
+  is within one of its share, and it leaves out shortages and overlapping groups.
 
 **Only tested**
-- The order of a draw and its fingerprint, which a separate Python program works out too.
-- That a larger size never takes a place from a group, and that enlarging on the same edition and
-  cap gives the same sample as asking for the larger size at once.
-- Gaps, downloads, the counts in a shortage, and what survives a crash or a full disk.
+- The order within a group (steps 3 and 4), and so that a sample can be repeated. A separate Python
+  program draws each sample again, through random uploads, withdrawals, files uploaded again, earlier
+  editions and raised caps. It also checks a shortage's other counts, and repeats each sample as above.
+- That enlarging on the same edition and cap gives the same sample as asking for the larger size at
+  once.
+- That valid requests succeed, that a withdrawal marks the article and deletes its file, and that two
+  spellings of a label count as one.
+- Requests that overlap, and what survives a crash or a full disk.
 - A portion's size. In the tests it's within 2 of its exact share, and within 3 in each group.
 
 Descriptions and samples are kept in memory, and files on disk. On four cores, 500,000 articles took
