@@ -1,6 +1,6 @@
 import codec
 import sha256
-import server/scenarios { anonymous, power_loss, start }
+import server/scenarios { anonymous, checkpoint, power_loss, served_routes, start }
 import ./scene { admin, ask, path_of, sign_up, stock, with_server }
 
 with scenarios
@@ -24,6 +24,27 @@ test "anyone with its id sees a saved sample, and only its owner lists it" {
 
     expect ann.get("/samples").text_at("samples.0.id") == id
     expect bo.get("/samples").int_at("samples.size") == 0
+  })
+}
+
+test "a sample's id, which lets anyone read it, stays out of the log" {
+  with_server(() => {
+    (keeper, ann, since) = (admin(), sign_up("ann"), checkpoint())
+    stock(keeper, 1, 3, "biology")
+    id = ask(ann, 1).text_at("sample")
+    expect scene.enlarge(ann, id, 3).status() == 201
+    expect scene.split_in_two(ann, id).status() == 200
+    for (method, pattern) in served_routes() {
+      path = pattern.replace(":id", id).replace(":number", "1")
+      if not path.starts_with("/samples") { continue }
+      for caller in [anonymous(), keeper, ann] { _ = caller.call(method, path, "") }
+    }
+
+    expect since.places_reached(id) == []
+
+    // After restoring a backup, an operator needs this to withdraw the article again.
+    expect scene.withdraw(keeper, 2).status() == 200
+    expect since.log_lines().any(line => line.contains("/withdraw") and line.ends_with(" on 2"))
   })
 }
 
