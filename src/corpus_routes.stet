@@ -15,10 +15,13 @@ import ./state { Articles, State, database }
 
 const max_file_bytes = 100 << 20
 
+// This isn't set for the whole server, since a sample's id lets anyone read that sample.
+const logs_id = http.Options { logged_params: ["id"] }
+
 pub fn add_routes(edit router: http.Router<Text>) {
   uploads = http.Options { max_body: max_file_bytes, stream_body: true, time_limit: 1h }
   router.with(uploads, group => group.write_stream("POST /articles", upload))
-  router.write("POST /articles/:id/withdraw", withdraw)
+  router.with(logs_id, group => group.write("POST /articles/:id/withdraw", withdraw))
   router.read("GET /articles", list)
   router.read("GET /articles/:id", show)
   router.stream("GET /files/:name", download)
