@@ -292,3 +292,14 @@ test "a sample is split just one way, by its owner" {
     for name in ["other", ""] { expect ann.get("{path}?portion={name}").status() == 400 }
   })
 }
+
+test "splitting a sample the same way again doesn't write it again" {
+  with_server(() => {
+    ann = sign_up("ann")
+    id = ask(ann, 3).text_at("sample")
+    first = scene.split_in_two(ann, id)
+    writes = scenarios.count_writes_containing("Hedging")
+    expect scene.split_in_two(ann, id).body == first.body
+    expect writes > 0 and scenarios.count_writes_containing("Hedging") == writes
+  })
+}
