@@ -52,6 +52,38 @@ fn change_samples(owner: TestClient, id: Str, step: Int) -> Reply {
   }
 }
 
+// Each write that the server has, but for those that start or end a session.
+fn write_everything(keeper: TestClient, ann: TestClient, id: Str) -> List<Int> {
+  replies = [
+    keeper.put("/curators/bo", ""),
+    keeper.delete("/curators/cy"),
+    scene.upload(keeper, "abc"),
+    scene.withdraw(keeper, 1),
+    ask(keyed(ann, "ask"), 2),
+    scene.enlarge(ann, id, 6),
+    scene.split_in_two(ann, id),
+  ]
+
+  replies.map(reply => reply.status())
+}
+
+test "a write that has already been done doesn't save any article or sample again" {
+  with_server(() => {
+    (keeper, ann, _, _) = (admin(), sign_up("ann"), sign_up("bo"), sign_up("cy"))
+    stock(keeper, 1, 3, "biology")
+    id = ask(ann, 3).text_at("sample")
+    expect write_everything(keeper, ann, id) == [204, 204, 201, 200, 201, 201, 200]
+
+    // Every article has these terms, and so does every recipe.
+    writes = scenarios.count_writes_containing("cc-by")
+    expect write_everything(keeper, ann, id) == [204, 204, 409, 200, 201, 409, 200]
+    expect writes > 0 and scenarios.count_writes_containing("cc-by") == writes
+
+    // A new route that writes belongs in `write_everything`.
+    expect scenarios.served_routes().count(((method, _)) => method != "GET") == 7 + 3
+  })
+}
+
 // The corpus belongs to neither customer. If a customer's set-up uploaded an article, the access
 // test would take any sample that drew it for that customer's.
 fn with_corpus(steps: fn()) {
