@@ -148,12 +148,13 @@ data NewSplit is Json { portions: Portions }
 fn split_sample(caller: SignedIn<Text>, request: Request, id: Str, new: NewSplit) -> Response {
   database.write(request, caller, (state, tx) => {
     var sample = own_sample(state, tx.user_id, id)
+    is_new = sample.split is none
     if not sample.split_into(new.portions) {
       fail error.conflict("the sample has already been split another way", code: "already_split")
     }
 
     view = version_view(state.articles, id, sample, sample.versions.size)
-    state.samples.put(id, sample)
+    if is_new { state.samples.put(id, sample) }
     http.json_of(200, view)
   })
 }
