@@ -303,3 +303,15 @@ test "splitting a sample the same way again doesn't write it again" {
     expect writes > 0 and scenarios.count_writes_containing("Hedging") == writes
   })
 }
+
+test "a long reply isn't stored for its idempotency key, and a repeat still gets all of it" {
+  with_server(() => {
+    ann = sign_up("ann").with_header("idempotency-key", "k")
+    first = ask_with_long_labels(ann, 1)
+    expect first.status() == 201 and first.body.size > 5_000
+    again = ask_with_long_labels(ann, 1)
+    expect again.status() == 201 and again.body == first.body
+    expect again.header("x-already-done") == "1"
+    expect scenarios.count_writes_containing("The corpus has no other articles") == 0
+  })
+}
