@@ -52,16 +52,17 @@ fn change_samples(owner: TestClient, id: Str, step: Int) -> Reply {
   }
 }
 
-// Each write that the server has, but for those that start or end a session.
-fn write_everything(keeper: TestClient, ann: TestClient, id: Str) -> List<Int> {
+// Each write that the server has, but for those that start or end a session. Ann's have keys, which
+// are new in each round unless the write would then be done twice.
+fn write_everything(keeper: TestClient, ann: TestClient, id: Str, round: Int) -> List<Int> {
   replies = [
     keeper.put("/curators/bo", ""),
     keeper.delete("/curators/cy"),
     scene.upload(keeper, "abc"),
     scene.withdraw(keeper, 1),
     ask(keyed(ann, "ask"), 2),
-    scene.enlarge(ann, id, 6),
-    scene.split_in_two(ann, id),
+    scene.enlarge(keyed(ann, "enlarge-{round}"), id, 6),
+    scene.split_in_two(keyed(ann, "split-{round}"), id),
   ]
 
   replies.map(reply => reply.status())
@@ -72,15 +73,24 @@ test "a write that has already been done doesn't save any article or sample agai
     (keeper, ann, _, _) = (admin(), sign_up("ann"), sign_up("bo"), sign_up("cy"))
     stock(keeper, 1, 3, "biology")
     id = ask(ann, 3).text_at("sample")
-    expect write_everything(keeper, ann, id) == [204, 204, 201, 200, 201, 201, 200]
+    expect write_everything(keeper, ann, id, 1) == [204, 204, 201, 200, 201, 201, 200]
 
     // Every article has these terms, and so does every recipe.
     writes = scenarios.count_writes_containing("cc-by")
-    expect write_everything(keeper, ann, id) == [204, 204, 409, 200, 201, 409, 200]
+    expect write_everything(keeper, ann, id, 2) == [204, 204, 409, 200, 201, 409, 200]
     expect writes > 0 and scenarios.count_writes_containing("cc-by") == writes
 
     // A new route that writes belongs in `write_everything`.
     expect scenarios.served_routes().count(((method, _)) => method != "GET") == 7 + 3
+  })
+}
+
+test "whatever a researcher writes, little is stored for its idempotency key" {
+  with_server(() => {
+    ann = sign_up("ann")
+    _ = write_everything(admin(), ann, ask(ann, 3).text_at("sample"), 1)
+    sizes = scenarios.stored_rows("kit_keys_used").map(row => row.value.size)
+    expect sizes.size == 3 and sizes.filter(size => size > 300) == []
   })
 }
 
