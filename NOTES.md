@@ -37,4 +37,6 @@
   that article isn't drawn into a sample that has the gap.
 - An enlargement at the same size fills empty places, and is refused if it can't fill any.
 - If two enlargements of a sample overlap, one may be refused with 409, and can be sent again.
+- A draw, enlargement or split that's repeated with its `Idempotency-Key` shows the same version as
+  the first reply did, but with the gaps and portions that it has now.
 - A split covers every version of the sample, and gaps are dealt into portions like other picks.

@@ -84,14 +84,13 @@ fn create(caller: SignedIn<Text>, request: Request, new: NewSample) -> Response 
     Draft(state.articles, blank.owned_by(caller.id), extent)
   }))
 
-  database.write(request, caller, (state, tx) => {
+  show_saved(database.write(request, caller, (state, tx) => {
     var sample = blank.owned_by(tx.user_id)
     sample.add_version(draft, tx.now)
     id = tx.new_id()
-    view = version_view(state.articles, id, sample, 1)
     state.samples.insert(id, sample)
-    Created(view).respond()
-  })
+    http.json_of(201, Receipt { sample: id, version: 1 })
+  }))
 }
 
 data Enlargement is Json {
@@ -101,7 +100,7 @@ data Enlargement is Json {
 }
 
 // Anything that could refuse a request that once succeeded is tested in the write, so that a repeat
-// with an idempotency key gets the first reply.
+// with an idempotency key succeeds too.
 fn enlarge(caller: SignedIn<Text>, request: Request, id: Str, asked: Enlargement) -> Response {
   drafted: Draft? = take_turn(() => database.read(request, state => {
     sample = own_sample(state, caller.id, id)
@@ -115,7 +114,7 @@ fn enlarge(caller: SignedIn<Text>, request: Request, id: Str, asked: Enlargement
     if extent.is_at_least(current) { some(Draft(state.articles, sample, extent)) } else { none }
   }))
 
-  database.write(request, caller, (state, tx) => {
+  show_saved(database.write(request, caller, (state, tx) => {
     var sample = own_sample(state, tx.user_id, id)
     draft = drafted else fail error.conflict(
       "a sample's size and journal cap can't be lowered",
@@ -123,10 +122,9 @@ fn enlarge(caller: SignedIn<Text>, request: Request, id: Str, asked: Enlargement
     )
     check_follows(sample, draft)
     sample.add_version(draft, tx.now)
-    view = version_view(state.articles, id, sample, draft.number)
     state.samples.put(id, sample)
-    Created(view).respond()
-  })
+    http.json_of(201, Receipt { sample: id, version: draft.number })
+  }))
 }
 
 fn check_follows(sample: Sample, draft: Draft) {
@@ -146,17 +144,34 @@ fn check_follows(sample: Sample, draft: Draft) {
 data NewSplit is Json { portions: Portions }
 
 fn split_sample(caller: SignedIn<Text>, request: Request, id: Str, new: NewSplit) -> Response {
-  database.write(request, caller, (state, tx) => {
+  show_saved(database.write(request, caller, (state, tx) => {
     var sample = own_sample(state, tx.user_id, id)
     is_new = sample.split is none
     if not sample.split_into(new.portions) {
       fail error.conflict("the sample has already been split another way", code: "already_split")
     }
 
-    view = version_view(state.articles, id, sample, sample.versions.size)
+    version = sample.versions.size
     if is_new { state.samples.put(id, sample) }
-    http.json_of(200, view)
-  })
+    http.json_of(200, Receipt { sample: id, version })
+  }))
+}
+
+// What a change to a sample responds with. The store keeps that in memory for a day, in case the
+// request is repeated, and a version's whole view can take a megabyte.
+data Receipt is Json { sample: Text, version: Int }
+
+// Replaces a receipt with the version that it names.
+fn show_saved(saved: Response) -> Response {
+  body = saved.bytes() else panic("a receipt has no secret")
+  receipt = json.decode<Receipt>(body) catch _ { panic("a change responds with a receipt") }
+  state = database.state()
+  view = state.samples.read(receipt.sample, sample => {
+    version_view(state.articles, receipt.sample, sample, receipt.version)
+  }) else panic("samples are never removed")
+
+  shown = http.json_of(saved.status, view)
+  if saved.is_repeat { shown.as_repeat() } else { shown }
 }
 
 fn own_sample(state: State, member: Str, id: Str) -> Sample {

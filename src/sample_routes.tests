@@ -315,3 +315,16 @@ test "a long reply isn't stored for its idempotency key, and a repeat still gets
     expect scenarios.count_writes_containing("The corpus has no other articles") == 0
   })
 }
+
+test "a repeat shows its own version, with the gaps that it has now" {
+  with_server(() => {
+    (keeper, ann) = (admin(), sign_up("ann"))
+    stock(keeper, 1, 1, "biology")
+    keyed = ann.with_header("idempotency-key", "k")
+    first = ask(keyed, 3)
+    expect scene.enlarge(ann, first.text_at("sample"), 6).status() == 201
+    expect scene.withdraw(keeper, 1).status() == 200
+    expect ask(keyed, 3).body == first.body.replace(`"gaps":0`, `"gaps":1`)
+    expect ask(keyed, 4).text_at("error") == "key_reused"
+  })
+}
