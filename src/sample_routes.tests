@@ -328,3 +328,18 @@ test "a repeat shows its own version, with the gaps that it has now" {
     expect ask(keyed, 4).text_at("error") == "key_reused"
   })
 }
+
+test "one member's many requests don't all go ahead of another's" {
+  with_server(() => {
+    (ann, bo) = (sign_up("ann"), sign_up("bo"))
+    scenarios.set_disk_fault(:slow(1s))  // This stands in for a large sample.
+    ids = tasks.map_index(9, n => {
+      if n < 8 { return ask(ann, 3).text_at("sample") }
+      _ = tasks.sleep(100ms)
+      ask(bo, 3).text_at("sample")
+    })
+
+    // Ids are in the order that the samples were saved.
+    expect ids.count(id => id < ids[8]) == 1
+  })
+}
