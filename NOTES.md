@@ -36,7 +36,8 @@
 - A gap keeps its group's place and counts toward its journal's cap. If its file is uploaded again,
   that article isn't drawn into a sample that has the gap.
 - An enlargement at the same size fills empty places, and is refused if it can't fill any.
-- If two enlargements of a sample overlap, one may be refused with 409, and can be sent again.
+- A member's draws, enlargements and splits run one at a time. One that has waited two minutes for
+  its turn is refused with 429, and can be sent again.
 - A draw, enlargement or split that's repeated with its `Idempotency-Key` shows the same version as
   the first reply did, but with the gaps and portions that it has now.
 - A split covers every version of the sample, and gaps are dealt into portions like other picks.

@@ -15,8 +15,9 @@ import ./state { State, database }
 
 const max_versions = 100
 
-// A draw holds every article that matches in memory, so few run at once, and each may use a lot.
-const max_draws_at_once = 2
+// A draw holds every article that matches in memory, and other writers wait while a sample is
+// saved. So few of these requests run at once, and each may use a lot.
+const max_at_once = 2
 const large_work = http.Options { time_limit: 5m, memory: 4 << 30, cpu: 2s }
 
 // A client's JSON may be indented, and its escapes can triple a label's size.
@@ -77,20 +78,22 @@ type Blank { title: Text, recipe: Recipe }
 fn Blank.owned_by(self, owner: Str) -> Sample { Sample { owner, title: @title, recipe: @recipe } }
 
 fn create(caller: SignedIn<Text>, request: Request, new: NewSample) -> Response {
-  blank = Blank { title: new.title, recipe: new.recipe() }
-  draft = take_turn(() => database.read(request, state => {
-    edition = edition_to_use(state, new.edition)
-    extent = Extent { size: new.size, journal_cap: new.journal_cap, edition }
-    Draft(state.articles, blank.owned_by(caller.id), extent)
-  }))
+  in_turn(() => {
+    blank = Blank { title: new.title, recipe: new.recipe() }
+    draft = database.read(request, state => {
+      edition = edition_to_use(state, new.edition)
+      extent = Extent { size: new.size, journal_cap: new.journal_cap, edition }
+      Draft(state.articles, blank.owned_by(caller.id), extent)
+    })
 
-  show_saved(database.write(request, caller, (state, tx) => {
-    var sample = blank.owned_by(tx.user_id)
-    sample.add_version(draft, tx.now)
-    id = tx.new_id()
-    state.samples.insert(id, sample)
-    http.json_of(201, Receipt { sample: id, version: 1 })
-  }))
+    database.write(request, caller, (state, tx) => {
+      var sample = blank.owned_by(tx.user_id)
+      sample.add_version(draft, tx.now)
+      id = tx.new_id()
+      state.samples.insert(id, sample)
+      http.json_of(201, Receipt { sample: id, version: 1 })
+    })
+  })
 }
 
 data Enlargement is Json {
@@ -102,29 +105,31 @@ data Enlargement is Json {
 // Anything that could refuse a request that once succeeded is tested in the write, so that a repeat
 // with an idempotency key succeeds too.
 fn enlarge(caller: SignedIn<Text>, request: Request, id: Str, asked: Enlargement) -> Response {
-  drafted: Draft? = take_turn(() => database.read(request, state => {
-    sample = own_sample(state, caller.id, id)
-    current = sample.latest().extent
-    extent = Extent {
-      size: asked.size,
-      journal_cap: asked.journal_cap else current.journal_cap,
-      edition: edition_to_use(state, asked.edition),
-    }
+  in_turn(() => {
+    drafted: Draft? = database.read(request, state => {
+      sample = own_sample(state, caller.id, id)
+      current = sample.latest().extent
+      extent = Extent {
+        size: asked.size,
+        journal_cap: asked.journal_cap else current.journal_cap,
+        edition: edition_to_use(state, asked.edition),
+      }
 
-    if extent.is_at_least(current) { some(Draft(state.articles, sample, extent)) } else { none }
-  }))
+      if extent.is_at_least(current) { some(Draft(state.articles, sample, extent)) } else { none }
+    })
 
-  show_saved(database.write(request, caller, (state, tx) => {
-    var sample = own_sample(state, tx.user_id, id)
-    draft = drafted else fail error.conflict(
-      "a sample's size and journal cap can't be lowered",
-      code: "cannot_shrink",
-    )
-    check_follows(sample, draft)
-    sample.add_version(draft, tx.now)
-    state.samples.put(id, sample)
-    http.json_of(201, Receipt { sample: id, version: draft.number })
-  }))
+    database.write(request, caller, (state, tx) => {
+      var sample = own_sample(state, tx.user_id, id)
+      draft = drafted else fail error.conflict(
+        "a sample's size and journal cap can't be lowered",
+        code: "cannot_shrink",
+      )
+      check_follows(sample, draft)
+      sample.add_version(draft, tx.now)
+      state.samples.put(id, sample)
+      http.json_of(201, Receipt { sample: id, version: draft.number })
+    })
+  })
 }
 
 fn check_follows(sample: Sample, draft: Draft) {
@@ -144,22 +149,36 @@ fn check_follows(sample: Sample, draft: Draft) {
 data NewSplit is Json { portions: Portions }
 
 fn split_sample(caller: SignedIn<Text>, request: Request, id: Str, new: NewSplit) -> Response {
-  show_saved(database.write(request, caller, (state, tx) => {
-    var sample = own_sample(state, tx.user_id, id)
-    is_new = sample.split is none
-    if not sample.split_into(new.portions) {
-      fail error.conflict("the sample has already been split another way", code: "already_split")
-    }
+  in_turn(() => {
+    database.write(request, caller, (state, tx) => {
+      var sample = own_sample(state, tx.user_id, id)
+      is_new = sample.split is none
+      if not sample.split_into(new.portions) {
+        fail error.conflict("the sample has already been split another way", code: "already_split")
+      }
 
-    version = sample.versions.size
-    if is_new { state.samples.put(id, sample) }
-    http.json_of(200, Receipt { sample: id, version })
-  }))
+      version = sample.versions.size
+      if is_new { state.samples.put(id, sample) }
+      http.json_of(200, Receipt { sample: id, version })
+    })
+  })
 }
 
 // What a change to a sample responds with. The store keeps that in memory for a day, in case the
 // request is repeated, and a version's whole view can take a megabyte.
 data Receipt is Json { sample: Text, version: Int }
+
+// Runs `change`, which responds with a receipt. A member has one turn at a time, so that there's
+// always one left for others.
+fn in_turn(change: fn() -> Response fails error.Error) -> Response {
+  slots.run_when_free(
+    "samples",
+    () => max_at_once,
+    2m,
+    max_per_tenant: 1,
+    () => show_saved(change()),
+  ) else fail error.new(429, "too many samples are being drawn", code: "busy")
+}
 
 // Replaces a receipt with the version that it names.
 fn show_saved(saved: Response) -> Response {
@@ -188,9 +207,4 @@ fn edition_to_use(state: State, asked: Size?) -> Int {
     code: "no_such_edition",
   )
   edition
-}
-
-fn take_turn<T>(work: fn() -> T fails error.Error) -> T {
-  slots.run_when_free("draws", () => max_draws_at_once, 2m, work)
-    else fail error.new(429, "too many samples are being drawn", code: "busy")
 }
