@@ -94,6 +94,19 @@ test "whatever a researcher writes, little is stored for its idempotency key" {
   })
 }
 
+test "a member may have 64 requests open, and more are refused without hindering anyone else" {
+  with_server(() => {
+    (keeper, ann, bo) = (admin(), sign_up("ann"), sign_up("bo"))
+    stock(keeper, 1, 1, "biology")
+    expect tasks.map_index(64, _ => ann.get("/files/1.pdf").status()).all(status => status == 200)
+
+    scenarios.set_disk_fault(:slow(100ms))  // This stands in for a large corpus.
+    statuses = tasks.map_index(81, n => ask(if n < 80 { ann } else { bo }, 1).status())
+    expect statuses[..80].sorted() == List.filled(64, 201) + List.filled(16, 429)
+    expect statuses[80] == 201 and ask(ann, 1).status() == 201
+  })
+}
+
 // The corpus belongs to neither customer. If a customer's set-up uploaded an article, the access
 // test would take any sample that drew it for that customer's.
 fn with_corpus(steps: fn()) {
