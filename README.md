@@ -71,6 +71,7 @@ sha256sum -c SHA256SUMS
 - A manifest or its checksums can be narrowed to `?portion=NAME`, or to what was added `?since=N`.
 - Lists come in pages. Pass a reply's `next` as `?from=`, and up to 1,000 as `?limit=`.
 - A write that's sent again with the same `Idempotency-Key` header is only done once.
+- A member may have 64 requests open at once, and more get 429.
 - A file may have 100 MiB. A sample may have 100,000 places, 200 groups, 20 portions and 100
   versions, and its recipe may take 96 KiB as it's shown. A member may keep 1,000 samples, with
   2,000,000 articles between them.
