@@ -1,8 +1,10 @@
 // These tests break each rule in `State.rules` on purpose. The routes never do, so nothing else
 // would notice if a rule were weakened or removed.
+import ./draft { Draft }
 import ./draw { Pick }
 import ./made_up
-import ./sample { Version }
+import ./recipe { Criteria, Group, Recipe }
+import ./sample { Extent, Version }
 import ./split { Portion, Split }
 
 fn halves(dealt: [Int]) -> Split {
@@ -102,6 +104,35 @@ test "a member keeps within their quota" {
   refusal = "You may keep 1,000 samples, with 2,000,000 articles between them."
   expect broken_by_adding(1_000, 1) == "" and broken_by_adding(1_001, 1) == refusal
   expect broken_by_adding(21, 100_000) == refusal
+}
+
+// A sample of no articles, in which each version explains a shortage in each group.
+fn empty_sample(groups: Size, versions: Size, labels: Size) -> Sample {
+  asked = List.filled_by(groups, n => Group {
+    name: "{n}",
+    share: 1,
+    criteria: Criteria { fields: ["{n}"] },
+  })
+
+  only = Criteria { fields: List.filled(labels, "") }
+  var sample = Sample { owner: "bo", title: "Hedging", recipe: Recipe("seed", only, asked) }
+  for more in 0..versions {
+    extent = Extent { size: groups + more, journal_cap: 1, edition: 0 }
+    sample.add_version(Draft(State {}.articles, sample, extent), Moment.epoch())
+  }
+
+  sample
+}
+
+fn is_within_quota(count: Int, sample: Sample) -> Bool {
+  rule = broken_rule("bo", 0, state => for n in 0..count { state.samples.insert("{n}", sample) })
+  expect rule == "" or rule.starts_with("You may keep")
+  rule == ""
+}
+
+test "a member's versions count toward their quota, even with no articles" {
+  set_time_limit(120s)
+  expect not is_within_quota(300, empty_sample(groups: 200, versions: 100, labels: 0))
 }
 
 test "a sample only grows" {
