@@ -1,5 +1,6 @@
 // These tests break each rule in `State.rules` on purpose. The routes never do, so nothing else
 // would notice if a rule were weakened or removed.
+import bytes
 import ./draft { Draft }
 import ./draw { Pick }
 import ./made_up
@@ -133,6 +134,34 @@ fn is_within_quota(count: Int, sample: Sample) -> Bool {
 test "a member's versions count toward their quota, even with no articles" {
   set_time_limit(120s)
   expect not is_within_quota(300, empty_sample(groups: 200, versions: 100, labels: 0))
+}
+
+test "however a member's samples are shaped, they can't take over 400 MB" {
+  set_time_limit(120s)
+  sample = each(
+    empty_sample(groups: 200, versions: 30, labels: 0),
+    empty_sample(groups: 1, versions: 1, labels: 30_000),
+    empty_sample(groups: 100, versions: 20, labels: 10_000),
+  )
+
+  count = 400_000_000 / (bytes.memory_size(sample) else panic("it can be measured")) + 1
+  expect count <= 1_000 and not is_within_quota(count, sample)
+}
+
+test "a member has room for all their articles, and 5 versions of 200 groups in each other sample" {
+  set_time_limit(120s)
+  picks = List.filled_by(100_000, id => Pick { ..made_up.pick(id), sha256: "{id}".pad_start(64) })
+  largest = Sample { ..made_up.sample_of("bo", picks), split: halves(List.filled(picks.size, 0)) }
+  other = empty_sample(groups: 200, versions: 5, labels: 0)
+  broken = broken_rule(
+    "bo",
+    0,
+    state => for n in 0..1_000 {
+      state.samples.insert("{n}", if n < 20 { largest } else { other })
+    },
+  )
+
+  expect broken == ""
 }
 
 test "a sample only grows" {
