@@ -74,7 +74,8 @@ sha256sum -c SHA256SUMS
 - A member may have 64 requests open at once, and more get 429.
 - A file may have 100 MiB. A sample may have 100,000 places, 200 groups, 20 portions and 100
   versions, and its recipe may take 96 KiB as it's shown. A member may keep 1,000 samples, with
-  2,000,000 articles between them.
+  2,000,000 articles between them, in 400 MB of the server's memory. An article takes about 120
+  bytes of that, and each group takes about 100 in each version.
 
 ## How a sample is drawn
 1. Each upload or withdrawal makes a new **edition** of the corpus. A draw uses the latest, unless

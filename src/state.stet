@@ -1,4 +1,5 @@
 // The stored data, and the rules that every change to it has to pass.
+import bytes
 import server/saved_state { Tx }
 import server/store
 import ./access
@@ -8,6 +9,7 @@ import ./sample { Sample }
 
 const max_samples_per_member = 1_000
 const max_picks_per_member = 2_000_000
+const max_bytes_per_member = 400_000_000
 
 pub data ArticleIndexes { available_file: store.Index<Text> }
 
@@ -18,11 +20,15 @@ pub ArticleIndexes is store.Indexes<Int, Article> {
   }
 }
 
-pub data SampleIndexes { owner: store.Index<Text> }
+pub data SampleIndexes { owner: store.Index<Text>, owner_bytes: store.Index<Text> }
 
 pub SampleIndexes is store.Indexes<Text, Sample> {
   fn add_keys(edit self, _id: Text, sample: Sample) {
     @owner.add_amount(sample.owner, sample.picks.size)
+
+    // Recipes and versions can take far more memory than the picks.
+    size = bytes.memory_size(sample) else panic("a sample has nothing that can't be measured")
+    @owner_bytes.add_amount(sample.owner, size)
   }
 }
 
@@ -134,12 +140,13 @@ pub State is saved_state.Stored {
     within_quota = samples.all_changes(before.samples, (_, _, _) => {
       samples.count_by(it => it.owner, tx.user_id) <= max_samples_per_member
         and samples.sum_by(it => it.owner, tx.user_id) <= max_picks_per_member
+        and samples.sum_by(it => it.owner_bytes, tx.user_id) <= max_bytes_per_member
     })
 
     tx.guard_rule(
       "a member keeps within their quota",
       within_quota,
-      message: "You may keep 1,000 samples, with 2,000,000 articles between them.",
+      message: "You may keep 1,000 samples, with 2,000,000 articles and 400 MB between them.",
     )
 
     // No route can save a sample that isn't sound, so none can break these rules either.

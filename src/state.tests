@@ -102,7 +102,7 @@ fn broken_by_adding(count: Int, size: Int) -> Text {
 
 test "a member keeps within their quota" {
   set_time_limit(120s)
-  refusal = "You may keep 1,000 samples, with 2,000,000 articles between them."
+  refusal = "You may keep 1,000 samples, with 2,000,000 articles and 400 MB between them."
   expect broken_by_adding(1_000, 1) == "" and broken_by_adding(1_001, 1) == refusal
   expect broken_by_adding(21, 100_000) == refusal
 }
