@@ -85,10 +85,20 @@ pub State is saved_state.Stored {
     kept_same_ids = tx.keeps_rule("a journal keeps its id", same_ids)
     proved require kept_same_ids
 
-    // A draw knows a file by this checksum, and a journal by this id.
-    true_descriptions = articles.all_changes(before.articles, (_, _, now) => {
+    // An article has just one journal, so this keeps two journals from sharing an id, and a cap.
+    own_ids = journal_ids.all_changes(before.journal_ids, (journal, _, now) => {
+      id = now else return true
+      articles.get(id) is some(first) and label_key(first.description.journal) == journal
+    })
+
+    kept_own_ids = tx.keeps_rule("a journal's id is that of one of its articles", own_ids)
+    proved require kept_own_ids
+
+    // A draw knows a file by this checksum, and a journal by this id. An article that was added as
+    // withdrawn would have no file to compare.
+    true_descriptions = articles.all_changes(before.articles, (_, was, now) => {
       article = now else return true
-      :available(file) = article.status else return true
+      :available(file) = article.status else return was is not none
       article.description.sha256 == file.sha256
         and journal_ids.get(label_key(article.description.journal))
           == article.description.journal_id

@@ -68,12 +68,28 @@ test "a journal keeps its id" {
     == "a journal keeps its id"
 }
 
+test "a journal's id is that of one of its articles" {
+  rule = "a journal's id is that of one of its articles"
+  id = each(1, 4, 5)
+  broken = broken_rule("cy", access.curator_role, state => {
+    var article = made_up.article("c")
+    article.description.journal = "Past"
+    article.description.journal_id = id
+    state.edition += 1
+    state.articles.insert(4, article)
+    state.journal_ids.insert("past", id)
+  })
+
+  expect broken == if id == 4 { "" } else { rule }
+}
+
 test "an article has its file's checksum and its journal's id" {
   rule = "an article has its file's checksum and its journal's id"
   var article = made_up.article("c")
   article.description.journal = " CELL"
   expect broken_by_putting(4, article) == ""
   expect broken_by_putting(4, Article { ..article, status: made_up.article("d").status }) == rule
+  expect broken_by_putting(4, Article { ..article, status: made_up.withdrawn_in(4) }) == rule
 
   article.description.journal_id = 4
   expect broken_by_putting(4, article) == rule
