@@ -86,10 +86,14 @@ sha256sum -c SHA256SUMS
 3. A group's articles are queued by the SHA-256 of `SEED:FILE_SHA256`, lowest first.
 4. Each place that isn't already filled goes to the first article in its group's queue whose file is
    new and whose journal is under the cap. If there's none, it stays empty.
+5. If the sample is split, each article in turn goes to the portion that's furthest behind. That's
+   twice what it lacks of its exact share of the articles so far, including this one, plus what it
+   lacks of its share of those in this one's group. The earlier portion wins a tie.
 
 A version's **fingerprint** is the SHA-256 of its files' checksums in order, each followed by a
 newline, including the gaps. To repeat a sample, send its recipe with its first version's `size`,
-`journal_cap` and `edition`, and enlarge it with those of each later version.
+`journal_cap` and `edition`, and enlarge it with those of each later version. Split it at any point
+with the same portions, in the same order.
 
 ## What's checked
 **Proved for every route,** including any that's added later

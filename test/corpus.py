@@ -38,7 +38,8 @@ def check_largest_sample(client, articles):
     small_size = min(ARTICLES, MAX_SIZE) // 2
     small = client.timed("POST", "/samples", dict(title="T", seed="s", size=small_size, journal_cap=cap, groups=groups))
     path = f"/samples/{small['sample']}"
-    client.timed("PUT", f"{path}/split", dict(portions=[dict(name=f"p{n}", share=n + 1) for n in range(20)]))
+    split = [dict(name=f"p{n}", share=n + 1) for n in range(20)]
+    client.timed("PUT", f"{path}/split", dict(portions=split))
     large = client.timed("POST", f"{path}/versions", dict(size=MAX_SIZE))
 
     # Each is drawn from nothing, since on one edition and cap an enlargement gives the same as that.
@@ -48,8 +49,11 @@ def check_largest_sample(client, articles):
         assert lines == [article.checksum_line() for _, article in picks]
         redraw.check_version(version, picks, shown)
 
-    portions = [client.send("GET", f"{path}/versions/2/checksums?portion=p{n}").decode() for n in range(20)]
-    assert sorted("".join(portions).splitlines()) == sorted(lines)
+    dealt = redraw.deal(picks, split)
+    for name in (it["name"] for it in split):
+        listed = client.send("GET", f"{path}/versions/2/checksums?portion={name}").decode().splitlines()
+        assert listed == [line for line, portion in zip(lines, dealt) if portion == name]
+
     client.timed("GET", f"{path}/versions/2")
     client.timed("GET", f"{path}/versions/2/manifest?limit=1000")
     return f"{path}/versions/2/checksums"

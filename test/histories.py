@@ -22,6 +22,9 @@ GROUPINGS = [
 ]
 ONLY = [dict(), dict(terms=["CC0"]), dict(from_year=2020), dict(fields=["biology", "law"], languages=["en"])]
 
+# Unlike a label, a seed is used just as it's sent.
+SEEDS = [form % n for form in ("Seed %d", " Seed %d ", "Gru\N{COMBINING DIAERESIS}n:%d") for n in range(3)]
+
 # The run fails unless each of these came up, since it would pass without them.
 CASES = {
     "a gap",
@@ -102,7 +105,7 @@ class History:
             dict(name=f"g{n}", share=rng.randint(1, 4), criteria=self.in_own_years(criteria))
             for n, criteria in enumerate(rng.choice(GROUPINGS))
         ]
-        recipe = dict(seed=f"Seed {rng.randrange(9)}", only=self.in_own_years(rng.choice(ONLY)), groups=groups)
+        recipe = dict(seed=rng.choice(SEEDS), only=self.in_own_years(rng.choice(ONLY)), groups=groups)
         asked = dict(size=rng.randint(1, 14), journal_cap=rng.randint(1, 3), **self.some_edition())
         reply = self.client.send("POST", "/samples", dict(recipe, title="T", **asked))
         first = self.drawn(recipe, [], {"edition": self.edition, **asked})
@@ -182,6 +185,9 @@ class History:
                 assert "withdrawn" not in shown and shown["file"] == f"{article.id}.pdf"
             if sample.portion_of is not None:
                 assert sample.portion_of.setdefault(article.sha256, entry["portion"]) == entry["portion"]
+
+        if sample.portion_of is not None:
+            assert [entry["portion"] for entry in entries] == redraw.deal(picks, PORTIONS)
 
         portions = [] if sample.portion_of is None else [it["name"] for it in PORTIONS]
         for since in range(number + 1):

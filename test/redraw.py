@@ -1,6 +1,7 @@
 """Draws samples by the method that README.md describes, sharing no code with the server."""
 import collections
 import dataclasses
+import fractions
 import hashlib
 import math
 
@@ -108,6 +109,22 @@ def draw(corpus, recipe, held, size, journal_cap, edition):
         if drawn[g] < places[g]:
             group["shortage"] = shortage(g)
     return picks, shown
+
+
+def deal(picks, portions):
+    """Returns the name of each pick's portion."""
+    total = sum(it["share"] for it in portions)
+    overall, by_group, names = collections.Counter(), collections.defaultdict(collections.Counter), []
+
+    def lacks(portion, held):
+        return fractions.Fraction(portion["share"], total) * (sum(held.values()) + 1) - held[portion["name"]]
+
+    for group, _ in picks:
+        name = max(portions, key=lambda it: 2 * lacks(it, overall) + lacks(it, by_group[group]))["name"]
+        overall[name] += 1
+        by_group[group][name] += 1
+        names.append(name)
+    return names
 
 
 def check_version(version, picks, groups):
