@@ -11,6 +11,16 @@
   different portions.
 - **Does an enlargement draw on articles that were uploaded later?** Here it does, unless the
   researcher asks for an earlier edition of the corpus.
+- **Who may draw samples?** Here anyone may join, each account may keep 400 MB of samples for good,
+  and no route closes an account. So a stranger with enough accounts can fill the server's memory. The
+  alternative is for a curator to approve researchers.
+- **Should a withdrawn file be refused if it's uploaded again?** Here it's accepted, so that a wrong
+  description can be corrected. So running a bulk upload again brings back every retracted file, as a
+  new article, with no warning. The alternative is for such an upload to name the article it corrects.
+- **Should a draw fill as many places as the cap allows?** Here groups share a journal's cap, and take
+  places in turn. So an earlier place may use up a journal that a later group needed, even where
+  another choice would have filled both. Going back on a pick would fill more, but an enlargement
+  couldn't do that, and so would no longer match a sample that was large from the start.
 
 ## Rules that must always hold
 1. An enlarged sample contains the smaller one, in the same order. What I cited never changes.
@@ -30,9 +40,6 @@
 - Fields, languages, terms and journals are compared without regard to case or to spaces at either
   end. Other variants, such as "en" and "english", are different.
 - Samples are never deleted, since they may have been cited, and neither are accounts.
-- Groups share a journal's cap, and take places in turn. So an earlier place may use up a journal
-  that a later group needed, even where another choice would have filled both. A draw never goes
-  back on a pick, since an enlargement couldn't.
 - A gap keeps its group's place and counts toward its journal's cap. If its file is uploaded again,
   that article isn't drawn into a sample that has the gap.
 - An enlargement at the same size fills empty places, and is refused if it can't fill any.

@@ -70,7 +70,8 @@ sha256sum -c SHA256SUMS
 - `only` and `criteria` take `fields`, `languages`, `terms`, `from_year` and `to_year`.
 - A manifest or its checksums can be narrowed to `?portion=NAME`, or to what was added `?since=N`.
 - Lists come in pages. Pass a reply's `next` as `?from=`, and up to 1,000 as `?limit=`.
-- A write that's sent again with the same `Idempotency-Key` header is only done once.
+- A write that's sent again with the same `Idempotency-Key` header is only done once. A member
+  may use 100,000 keys a day. A bulk upload needs none, since a file that's already there gets 409.
 - A member may have 64 requests open at once, and more get 429.
 - A file may have 100 MiB. A sample may have 100,000 places, 200 groups, 20 portions and 100
   versions, and its recipe may take 96 KiB as it's shown. A member may keep 1,000 samples, with
@@ -98,7 +99,7 @@ with the same portions, in the same order.
 ## What's checked
 **Proved for every route,** including any that's added later
 - Only curators change the corpus. An earlier edition of it never changes, so a withdrawal is final.
-  An article is saved with its file's checksum and its journal's id.
+  An article is saved with its file's checksum and its journal's id, which no other journal is given.
 - Only its owner changes a sample, and it only grows: earlier picks, versions and portions stay.
 - A saved sample has no file twice. Once it's split, each pick is in one portion.
 - In each version, no journal is over the cap, and no group has more picks than places. Gaps count
@@ -109,11 +110,13 @@ with the same portions, in the same order.
   empty places, and that says how many.
 
 The last four are proved from an empty store, so they take samples that an earlier release saved on
-trust. All of the proofs take the library's word for how the store keeps rows.
+trust. They also go by the checksum and the journal that a sample records for each pick. That those
+are the article's own is only proved of a draw, below. All of the proofs take the library's word for
+how the store keeps rows.
 
 **Proved of a draw**
 - A group's queue has every article of that edition that meets its criteria and `only` and hadn't
-  been withdrawn by then, and no others. A draw adds only those.
+  been withdrawn by then, and no others. A draw adds only those, each with its own checksum and journal.
 - A place is left empty only if each of those has a file that the sample already has, or a journal
   that's at the cap.
 
@@ -131,20 +134,24 @@ Apart from the download's, the proofs of a draw and of a list are about the func
 out. That the routes pass them what was asked for, and send what they return, is only tested.
 
 **Checked on every change, before it's saved**
-- A member's quota, and that a new version was drawn from the sample as it is now.
+- A member's quota.
+- That a version which is added from a draw was drawn from the sample as it is now.
 - The rules for every route, as a second defense. For a version's places, this only checks that each
   is within one of its share, and it leaves out shortages and overlapping groups.
 
 **Only tested**
-- The order within a group (steps 3 and 4), and so that a sample can be repeated. A separate Python
-  program draws each sample again, through random uploads, withdrawals, files uploaded again, earlier
-  editions and raised caps. It also checks a shortage's other counts, and repeats each sample as above.
+- The order of the picks and which portion each goes to (steps 3 to 5), and so that a sample can be
+  repeated. A separate Python program draws and splits each sample again, through random uploads,
+  withdrawals, files uploaded again, earlier editions and raised caps. It also checks a shortage's other
+  counts, and repeats each sample as above.
 - That enlarging on the same edition and cap gives the same sample as asking for the larger size at
   once.
 - That valid requests succeed, that a withdrawal marks the article and deletes its file, and that two
   spellings of a label count as one.
 - Requests that overlap, and what survives a crash or a full disk.
-- A portion's size. In the tests it's within 2 of its exact share, and within 3 in each group.
+- That members take turns, and that a sample's id stays out of the log.
+- A portion's size. In the tests it's within 2 of its exact share, and within 3 in each group. That
+  isn't a bound: with very uneven shares, one can be a little over 2 away.
 
 Descriptions and samples are kept in memory, and files on disk. On four cores, 500,000 articles took
 about 400 MB, and drawing the largest sample from them took under 2 seconds and 200 MB more.
