@@ -120,6 +120,26 @@ test "a withdrawn article's file can be uploaded again, as a new article" {
   })
 }
 
+test "running a bulk upload again doesn't bring back a withdrawn file, even after a restart" {
+  with_server(() => {
+    (keeper, ann) = (admin(), sign_up("ann"))
+    _ = scene.four_papers_with_a_gap(keeper, ann)
+    for _ in 0..2 {
+      replies = [1, 2, 3, 4].map(n => scene.upload(keeper, "paper {n}"))
+      expect replies.map(reply => reply.status()) == [409, 409, 409, 409]
+      expect replies.map(reply => reply.text_at("error"))
+        == ["duplicate_file", "withdrawn_file", "duplicate_file", "duplicate_file"]
+      message = replies[1].text_at("message")
+      expect message.contains("article 2 ") and message.contains("wrong year")
+      kill()
+      start([])
+    }
+
+    expect ann.get("/corpus").int_at("edition") == 5
+    expect scene.draw_four(ann).int_at("drawn") == 3
+  })
+}
+
 test "the census counts the available articles under each label" {
   with_server(() => {
     keeper = admin()

@@ -32,8 +32,8 @@ pub fn upload(
   curator.call_with_bytes("POST", "/articles?{query}&year=2020&language=en&terms={terms}", contents)
 }
 
-pub fn withdraw(curator: TestClient, id: Int) -> Reply {
-  curator.post("/articles/{id}/withdraw", `{"reason":"retracted"}`)
+pub fn withdraw(curator: TestClient, id: Int, reason: Str = "retracted") -> Reply {
+  curator.post("/articles/{id}/withdraw", json.object().put("reason", reason).finish())
 }
 
 // Uploads "paper N" for each N from `first` to `last`. Each is from a journal of its own.
@@ -93,4 +93,23 @@ pub fn checksums(version: Reply, query: Str = "") -> Text {
 pub fn split_in_two(researcher: TestClient, id: Str, second_name: Str = "main") -> Reply {
   portions = [Portion { name: "pilot", share: 1 }, Portion { name: second_name, share: 2 }]
   researcher.put("/samples/{id}/split", json.object().put("portions", portions).finish())
+}
+
+// Uploads "paper 1" to "paper 4", has Ann draw and split them all, and withdraws article 2, which
+// makes edition 5. Returns her first version.
+pub fn four_papers_with_a_gap(curator: TestClient, ann: TestClient) -> Reply {
+  for n in 1..=4 { expect upload(curator, "paper {n}").int_at("id") == n }
+
+  drawn = draw_four(ann)
+  portions = `{"portions":[{"name":"train","share":3},{"name":"test","share":1}]}`
+  expect ann.put("/samples/{drawn.text_at("sample")}/split", portions).status() == 200
+  expect withdraw(curator, 2, "wrong year").status() == 200
+  drawn
+}
+
+pub fn draw_four(researcher: TestClient) -> Reply {
+  researcher.post(
+    "/samples",
+    `{"title":"T","seed":"s","size":4,"journal_cap":9,"groups":[{"name":"all","share":1}]}`,
+  )
 }
