@@ -28,7 +28,8 @@ pub fn label_key(label: Str) -> Text { unicode.name_key(label) }
 pub data Facets { field: Text, year: Year, language: Text, terms: Text }
 
 // This never changes once it's saved, since samples were drawn by it. `journal_id` is the id of the
-// journal's first article, and is the same however the name is spelled.
+// journal's first article, and is the same however the name is spelled. `corrects` is the withdrawn
+// article that its upload named.
 pub data Description {
   title: Text,
   journal: Text,
@@ -37,6 +38,7 @@ pub data Description {
   extension: Text,
   sha256: Text,
   bytes: Int,
+  corrects: Int? = none,
 }
 
 // `edition` is the first edition of the corpus that lacks the article.

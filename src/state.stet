@@ -11,12 +11,15 @@ const max_samples_per_member = 1_000
 const max_picks_per_member = 2_000_000
 const max_bytes_per_member = 400_000_000
 
-pub data ArticleIndexes { available_file: store.Index<Text> }
+pub data ArticleIndexes { available_file: store.Index<Text>, withdrawn_file: store.Index<Text> }
 
 pub ArticleIndexes is store.Indexes<Int, Article> {
   fn add_keys(edit self, _id: Int, article: Article) {
     // A withdrawn article's file may be uploaded again, which is how a description is corrected.
-    if article.status is :available(_) { @available_file.add_unique(article.description.sha256) }
+    match article.status {
+      :available(_) => @available_file.add_unique(article.description.sha256)
+      :withdrawn(_) => @withdrawn_file.add(article.description.sha256)
+    }
   }
 }
 
@@ -33,6 +36,22 @@ pub SampleIndexes is store.Indexes<Text, Sample> {
 }
 
 pub type Articles = store.Table<Int, Article, store.InMemory, ArticleIndexes>
+
+spec fn withdrew_file(articles: Articles, id: Int, sha256: Str) -> Bool {
+  articles.row(id) is some(article)
+    and article.status is :withdrawn(_)
+    and article.description.sha256 == sha256
+}
+
+// The id of the latest withdrawn article that had this file.
+pub fn latest_withdrawn(articles: Articles, sha256: Text) -> Int? {
+  claim if result is some(latest) { withdrew_file(articles, latest, sha256) }
+  claim every id: Int {
+    if withdrew_file(articles, id, sha256) { result is some(latest) and id <= latest }
+  }
+
+  articles.all_with_key(it => it.withdrawn_file, sha256).keys().max()
+}
 
 // Each change to the corpus makes a new edition of it. An article's id is the number of the edition
 // that added it.
@@ -107,6 +126,17 @@ pub State is saved_state.Stored {
     kept_true_descriptions =
       tx.keeps_rule("an article has its file's checksum and its journal's id", true_descriptions)
     proved require kept_true_descriptions
+
+    // Articles that came back before there was this rule name nothing, and can still be withdrawn.
+    only_corrections = articles.all_changes(before.articles, (_, was, now) => {
+      article = now else return true
+      was is not none
+        or article.description.corrects == latest_withdrawn(articles, article.description.sha256)
+    })
+
+    kept_only_corrections =
+      tx.keeps_rule("a withdrawn file only comes back as a correction", only_corrections)
+    proved require kept_only_corrections
 
     by_owner = samples.all_old_rows(before.samples, sample => sample.owner == tx.user_id)
       and samples.all_new_values(before.samples, sample => sample.owner, id => id == tx.user_id)

@@ -25,7 +25,10 @@ fn starting_state() -> State {
 
 // Returns the name of the rule that the edit breaks, or "".
 fn broken_rule(user_id: Str, role: Int, make_edit: fn(edit State)) -> Text {
-  before = starting_state()
+  broken_from(starting_state(), user_id, role, make_edit)
+}
+
+fn broken_from(before: State, user_id: Str, role: Int, make_edit: fn(edit State)) -> Text {
   var after = copy before, tx = saved_state.fake_tx(user_id, Moment.epoch(), role)
   make_edit(edit after)
   saved_state.run_rules(before, after, edit tx)
@@ -93,6 +96,42 @@ test "an article has its file's checksum and its journal's id" {
 
   article.description.journal_id = 4
   expect broken_by_putting(4, article) == rule
+}
+
+fn correcting(contents: Str, corrects: Int?) -> Article {
+  var article = made_up.article(contents)
+  article.description.corrects = corrects
+  article
+}
+
+test "a withdrawn file only comes back as a correction" {
+  rule = "a withdrawn file only comes back as a correction"
+  expect broken_by_putting(4, correcting("b", 2)) == ""
+  expect broken_by_putting(4, correcting("b", none)) == rule
+  expect broken_by_putting(4, correcting("b", each(1, 3, 4))) == rule
+  expect broken_by_putting(4, correcting("c", 2)) == rule
+
+  withdrawn_and_added = broken_rule("cy", access.curator_role, state => {
+    state.edition += 2
+    state.articles.put(1, Article { ..made_up.article("a"), status: made_up.withdrawn_in(4) })
+    state.articles.insert(5, made_up.article("a"))
+  })
+
+  expect withdrawn_and_added == rule
+}
+
+test "a file that came back before corrections were named can be withdrawn, and then corrected" {
+  var before = State { ..starting_state(), edition: 4 }
+  before.articles.insert(4, made_up.article("b"))
+  corrects = each(2, 4)
+  broken = broken_from(before, "cy", access.curator_role, state => {
+    state.edition += 2
+    state.articles.put(4, Article { ..made_up.article("b"), status: made_up.withdrawn_in(5) })
+    state.articles.insert(6, correcting("b", corrects))
+  })
+
+  expect broken
+    == if corrects == 4 { "" } else { "a withdrawn file only comes back as a correction" }
 }
 
 fn broken_by_editing(user_id: Str, make_edit: fn(edit Sample)) -> Text {
