@@ -14,9 +14,6 @@
 - **Who may draw samples?** Here anyone may join, each account may keep 400 MB of samples for good,
   and no route closes an account. So a stranger with enough accounts can fill the server's memory. The
   alternative is for a curator to approve researchers.
-- **Should a withdrawn file be refused if it's uploaded again?** Here it's accepted, so that a wrong
-  description can be corrected. So running a bulk upload again brings back every retracted file, as a
-  new article, with no warning. The alternative is for such an upload to name the article it corrects.
 - **Should a draw fill as many places as the cap allows?** Here groups share a journal's cap, and take
   places in turn. So an earlier place may use up a journal that a later group needed, even where
   another choice would have filled both. Going back on a pick would fill more, but an enlargement
@@ -31,17 +28,18 @@
 5. Each group gets its share of the places, to within one, and no journal goes over the cap.
 6. A place is left empty only if no article could fill it, and I'm told why.
 7. Only curators change the corpus, and only I enlarge or split my sample.
+8. A withdrawn file comes back only when a curator's upload names the article that it corrects.
 
 ## Other rules
-- A file that an available article has can't be uploaded again. Once that article is withdrawn it
-  can, as a new article, which is how a wrong description is corrected.
+- A file needs `corrects` however long ago it was withdrawn. An article that brought one back before
+  there was that rule stays.
 - A withdrawal is final, and deletes the file. Withdrawing again keeps the first reason. A download
   that had already begun may still finish.
 - Fields, languages, terms and journals are compared without regard to case or to spaces at either
   end. Other variants, such as "en" and "english", are different.
 - Samples are never deleted, since they may have been cited, and neither are accounts.
-- A gap keeps its group's place and counts toward its journal's cap. If its file is uploaded again,
-  that article isn't drawn into a sample that has the gap.
+- A gap keeps its group's place and counts toward its journal's cap. If it's corrected, the new
+  article isn't drawn into a sample that has the gap.
 - An enlargement at the same size fills empty places, and is refused if it can't fill any.
 - A member's draws, enlargements and splits run one at a time. One that has waited two minutes for
   its turn is refused with 429, and can be sent again.

@@ -53,7 +53,7 @@ sha256sum -c SHA256SUMS
 |-|-|-|
 | `POST /join`, `/login`, `/logout` | anyone | The first two take `name` and `password`, and return a bearer `token` |
 | `PUT`, `DELETE /curators/:name` | admin | Appoints or dismisses a curator |
-| `POST /articles` | curator | The body is the file. The query has `title`, `journal`, `field`, `year`, `language`, `terms` and `extension`, which is `pdf` by default |
+| `POST /articles` | curator | The body is the file. The query has `title`, `journal`, `field`, `year`, `language`, `terms`, and optionally `extension`, which is `pdf` by default, and `corrects` |
 | `POST /articles/:id/withdraw` | curator | Takes a `reason` |
 | `GET /articles`, `/articles/:id` | member | Describes articles |
 | `GET /files/:name` | member | Downloads a file, or gives 410 if it was withdrawn |
@@ -67,11 +67,17 @@ sha256sum -c SHA256SUMS
 | `GET /samples/:id/versions/:n/manifest` | the same | Its articles in order, including the gaps and their reasons |
 | `GET /samples/:id/versions/:n/checksums` | the same | The same list for `sha256sum -c`, with each gap as a comment |
 
+- To correct a description, withdraw the article and upload its file again with `corrects=ID`, which
+  makes a new article. If several withdrawn articles had the file, ID is the latest. Any other upload of
+  that file gets 409 `withdrawn_file`, with that id and the reason for the withdrawal. A file that an
+  available article has gets 409 `duplicate_file`, and `corrects` with a file that no article ever had
+  gets 409 `not_a_correction`.
 - `only` and `criteria` take `fields`, `languages`, `terms`, `from_year` and `to_year`.
 - A manifest or its checksums can be narrowed to `?portion=NAME`, or to what was added `?since=N`.
 - Lists come in pages. Pass a reply's `next` as `?from=`, and up to 1,000 as `?limit=`.
 - A write that's sent again with the same `Idempotency-Key` header is only done once. A member
-  may use 100,000 keys a day. A bulk upload needs none, since a file that's already there gets 409.
+  may use 100,000 keys a day. A bulk upload needs none, since a file that's already there or was
+  withdrawn gets 409.
 - A member may have 64 requests open at once, and more get 429.
 - A file may have 100 MiB. A sample may have 100,000 places, 200 groups, 20 portions and 100
   versions, and its recipe may take 96 KiB as it's shown. A member may keep 1,000 samples, with
@@ -100,6 +106,8 @@ with the same portions, in the same order.
 **Proved for every route,** including any that's added later
 - Only curators change the corpus. An earlier edition of it never changes, so a withdrawal is final.
   An article is saved with its file's checksum and its journal's id, which no other journal is given.
+- A withdrawn file only comes back in an article that records, as the one it corrects, the latest
+  withdrawn article that had it. That an upload records the `corrects` that was sent is only tested.
 - Only its owner changes a sample, and it only grows: earlier picks, versions and portions stay.
 - A saved sample has no file twice. Once it's split, each pick is in one portion.
 - In each version, no journal is over the cap, and no group has more picks than places. Gaps count
@@ -142,10 +150,11 @@ out. That the routes pass them what was asked for, and send what they return, is
 **Only tested**
 - The order of the picks and which portion each goes to (steps 3 to 5), and so that a sample can be
   repeated. A separate Python program draws and splits each sample again, through random uploads,
-  withdrawals, files uploaded again, earlier editions and raised caps. It also checks a shortage's other
+  withdrawals, corrections, earlier editions and raised caps. It also checks a shortage's other
   counts, and repeats each sample as above.
 - That enlarging on the same edition and cap gives the same sample as asking for the larger size at
   once.
+- Which refusal an upload gets, and that it leaves no file behind.
 - That valid requests succeed, that a withdrawal marks the article and deletes its file, and that two
   spellings of a label count as one.
 - Requests that overlap, and what survives a crash or a full disk.

@@ -11,7 +11,7 @@ import ./article {
   Article, Description, Extension, Facets, Label, Line, Withdrawal, Year, label_key,
 }
 import ./census { Census }
-import ./state { Articles, State, database }
+import ./state { Articles, State, database, latest_withdrawn }
 
 const max_file_bytes = 100 << 20
 
@@ -74,7 +74,7 @@ pub fn article_view(id: Int, article: Article) -> ArticleView {
   ArticleView { id, title, journal, field, year, language, terms, sha256, bytes, file, withdrawn }
 }
 
-data NewArticle is http.Query {
+data NewArticle {
   title: Line,
   journal: Label,
   field: Label,
@@ -82,7 +82,11 @@ data NewArticle is http.Query {
   language: Label,
   terms: Label,
   extension: Extension = "pdf",
+  corrects: Int? = none,
 }
+
+// An empty `corrects` is refused, like any other that isn't an integer.
+NewArticle is http.Query { null_is_none = false }
 
 fn NewArticle.describe(self, file: attachments.File, journal_id: Int) -> Description {
   Description {
@@ -98,6 +102,7 @@ fn NewArticle.describe(self, file: attachments.File, journal_id: Int) -> Descrip
     extension: @extension,
     sha256: file.sha256,
     bytes: file.blob.size,
+    corrects: @corrects,
   }
 }
 
@@ -123,6 +128,13 @@ fn upload(curator: Staff<Text>, edit out: http.Stream, request: Request, new: Ne
         fail error.conflict("article {id} already has this file", code: "duplicate_file")
       }
 
+      match latest_withdrawn(state.articles, file.sha256) {
+        some(id) => if new.corrects != id { return refuse_withdrawn(state.articles, id) }
+        none => if new.corrects is not none {
+          fail error.conflict("no article has had this file", code: "not_a_correction")
+        }
+      }
+
       state.edition += 1
       journal = label_key(new.journal)
       journal_id = state.journal_ids.get(journal) else state.edition
@@ -133,6 +145,15 @@ fn upload(curator: Staff<Text>, edit out: http.Stream, request: Request, new: Ne
       Created(article_view(state.edition, article)).respond()
     },
   )
+}
+
+data Refusal is Json { error: Text, message: Text }
+
+// This is a reply and not a failure, since a failure's message can't have a curator's text in it.
+fn refuse_withdrawn(articles: Articles, id: Int) -> Response {
+  some(:withdrawn(withdrawal)) = articles.get(id)?.status else panic("the article was withdrawn")
+  message = "article {id} had this file, and was withdrawn: {withdrawal.reason}"
+  http.json(409, json.encode(Refusal { error: "withdrawn_file", message }))
 }
 
 data Notice is Json { reason: Line }

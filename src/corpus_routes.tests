@@ -110,12 +110,12 @@ test "a download that overlaps a withdrawal gets the whole file or none, and a l
   })
 }
 
-test "a withdrawn article's file can be uploaded again, as a new article" {
+test "a withdrawn article's file can be uploaded as a correction, which is a new article" {
   with_server(() => {
     keeper = admin()
     _ = scene.upload(keeper, "abc")
     _ = scene.withdraw(keeper, 1)
-    expect scene.upload(keeper, "abc", field: "history").int_at("id") == 3
+    expect scene.upload(keeper, "abc", field: "history", corrects: "1").int_at("id") == 3
     expect keeper.get("/files/1.pdf").status() == 410 and keeper.get("/files/3.pdf").body == "abc"
   })
 }
@@ -137,6 +137,88 @@ test "running a bulk upload again doesn't bring back a withdrawn file, even afte
 
     expect ann.get("/corpus").int_at("edition") == 5
     expect scene.draw_four(ann).int_at("drawn") == 3
+  })
+}
+
+fn refusal(reply: scenarios.Reply) -> Text { "{reply.status()} {reply.text_at("error")}" }
+
+test "a correction has to name the latest withdrawn article that had its file" {
+  with_server(() => {
+    (keeper, ann) = (admin(), sign_up("ann"))
+    drawn = scene.four_papers_with_a_gap(keeper, ann)
+    for (contents, corrects, expected) in [
+      ("paper 2", "1", "409 withdrawn_file"),
+      ("paper 2", "99", "409 withdrawn_file"),
+      ("paper 2", "-2", "409 withdrawn_file"),
+      ("paper 2", "two", "400 bad_request"),
+      ("paper 2", "2.0", "400 bad_request"),
+      ("paper 2", "", "400 bad_request"),
+      ("paper 9", "", "400 bad_request"),
+      ("paper 9", "2", "409 not_a_correction"),
+      ("paper 1", "1", "409 duplicate_file"),
+    ] {
+      expect refusal(scene.upload(keeper, contents, corrects: corrects)) == expected
+    }
+
+    expect ann.get("/corpus").int_at("edition") == 5
+
+    query = "title=T&journal=Cell&field=biology&year=2021&language=en&terms=cc-by&corrects=2"
+    corrected = keeper.call_with_bytes("POST", "/articles?{query}", "paper 2")
+    expect corrected.status() == 201
+    expect corrected.int_at("id") == 6 and corrected.int_at("year") == 2021
+    expect refusal(keeper.call_with_bytes("POST", "/articles?{query}", "paper 2"))
+      == "409 duplicate_file"
+
+    cited = ann.get(scene.path_of(drawn))
+    expect cited.text_at("fingerprint") == drawn.text_at("fingerprint")
+    gaps = scene.checksums(drawn).lines().filter(line => line.starts_with("# withdrawn: "))
+    expect cited.int_at("gaps") == 1 and gaps.size == 1 and gaps[0].ends_with("  2.pdf")
+    expect ann.get("/files/2.pdf").status() == 410
+
+    expect scene.withdraw(keeper, 6, "retracted").status() == 200
+    stale = scene.upload(keeper, "paper 2", corrects: "2")
+    expect refusal(stale) == "409 withdrawn_file"
+    expect stale.text_at("message") == "article 6 had this file, and was withdrawn: retracted"
+    expect scene.upload(keeper, "paper 2", corrects: "6").int_at("id") == 8
+  })
+}
+
+test "a refusal gives the whole reason for the withdrawal, just as it was written" {
+  with_server(() => {
+    (keeper, reason) = (admin(), `"é\ {x}📖`.repeat(125))
+    _ = scene.upload(keeper, "abc")
+    expect scene.withdraw(keeper, 1, reason).status() == 200
+    expect scene.upload(keeper, "abc").text_at("message").ends_with(": {reason}")
+  })
+}
+
+test "a refused upload leaves no file behind, and doesn't use up its idempotency key" {
+  with_server(() => {
+    keeper = admin()
+    keyed = keeper.with_header("idempotency-key", "k")
+    query = "/articles?title=T&journal=J&field=F&year=2020&language=en&terms=cc0"
+    _ = keeper.call_with_bytes("POST", query, "forged results")
+    _ = scene.withdraw(keeper, 1)
+
+    expect refusal(keyed.call_with_bytes("POST", query, "forged results")) == "409 withdrawn_file"
+    expect refusal(keyed.call_with_bytes("POST", "{query}&corrects=1", "other results"))
+      == "409 not_a_correction"
+    expect becomes_true(1m, () => count_files_containing(" results") == 0)
+    expect keyed.call_with_bytes("POST", "{query}&corrects=1", "forged results").int_at("id") == 3
+  })
+}
+
+test "of corrections and plain uploads of a withdrawn file at once, one correction is saved" {
+  with_server(() => {
+    keeper = admin()
+    _ = scene.upload(keeper, "abc")
+    _ = scene.withdraw(keeper, 1)
+    statuses = simulate(only: [], () => tasks.map_index(4, n => {
+      scene.upload(keeper, "abc", corrects: if n < 2 { none } else { "1" }).status()
+    }))
+
+    expect statuses[..2] == [409, 409] and statuses[2..].sorted() == [201, 409]
+    expect keeper.get("/corpus").int_at("edition") == 3
   })
 }
 

@@ -142,8 +142,15 @@ fn set_up_with_curating(name: Str) -> Customer {
   (customer, keeper) = (set_up_customer(name), admin())
   _ = keeper.put("/curators/{name}", "")
   _ = keeper.delete("/curators/{name}")
-  _ = scene.withdraw(keeper, scene.upload(keeper, "lost by {name}").int_at("id"))
   _ = scene.upload(keeper, "kept by {name}")
+
+  // The search sends the same files again, so only a correction lets it save an upload.
+  lost = scene.upload(keeper, "lost by {name}").int_at("id")
+  _ = scene.withdraw(keeper, lost)
+  _ = scene.withdraw(
+    keeper,
+    scene.upload(keeper, "lost by {name}", corrects: "{lost}").int_at("id"),
+  )
   customer
 }
 

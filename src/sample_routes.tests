@@ -98,7 +98,7 @@ test "an enlargement fills empty places from new uploads or a higher cap, but ne
     _ = scene.withdraw(keeper, 1)
 
     // One has the gap's file, and the other its journal.
-    _ = scene.upload(keeper, "forged", "history", "Present")
+    _ = scene.upload(keeper, "forged", "history", "Present", corrects: "1")
     _ = scene.upload(keeper, "honest", "history", "Past")
     expect scene.enlarge(ann, id, 6).text_at("error") == "nothing_to_add"
 

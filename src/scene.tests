@@ -27,8 +27,10 @@ pub fn upload(
   field: Str = "biology",
   journal: Str = "Cell",
   terms: Str = "cc-by",
+  corrects: Str? = none,
 ) -> Reply {
-  query = "title={contents.percent_encode()}&journal={journal.percent_encode()}&field={field.percent_encode()}"
+  var query = "title={contents.percent_encode()}&journal={journal.percent_encode()}&field={field.percent_encode()}"
+  if corrects is some(id) { query.add("&corrects={id}") }
   curator.call_with_bytes("POST", "/articles?{query}&year=2020&language=en&terms={terms}", contents)
 }
 

@@ -7,6 +7,7 @@ import collections
 import dataclasses
 import os
 import random
+import urllib.parse
 
 import redraw
 from serving import Client, admin_token, start_server
@@ -27,6 +28,10 @@ SEEDS = [form % n for form in ("Seed %d", " Seed %d ", "Gru\N{COMBINING DIAERESI
 
 # The run fails unless each of these came up, since it would pass without them.
 CASES = {
+    "duplicate_file",
+    "withdrawn_file",
+    "not_a_correction",
+    "a correction of a correction",
     "a gap",
     "an article drawn as a gap",
     "an enlargement from an earlier edition than the last",
@@ -73,7 +78,9 @@ class History:
     def upload(self):
         rng = self.rng
         contents = b"paper %d of %d" % (rng.randrange(45), self.number)
-        if any(it.contents == contents and not it.is_withdrawn() for it in self.articles):
+        had_file = [it for it in self.articles if it.contents == contents]
+        self.check_refused_uploads(contents, had_file)
+        if not all(it.is_withdrawn() for it in had_file):
             return
         description = dict(
             journal=rng.choice(["Journal %d", " JOURNAL %d"]) % rng.randrange(self.journals),
@@ -82,10 +89,32 @@ class History:
             language=rng.choice(["en", "EN", "fr"]),
             terms=rng.choice(["cc0", "cc-by"]),
         )
+        self.note("a correction of a correction", len(had_file) > 1)
+        correction = dict(corrects=had_file[-1].id) if had_file else {}
         self.edition += 1
-        assert self.client.upload(contents, title=f"Paper {self.edition}", **description)["id"] == self.edition
+        assert self.client.upload(contents, title=f"Paper {self.edition}", **description, **correction)["id"] == self.edition
         self.articles.append(redraw.Article(self.edition, contents, **description))
         self.corpus.append(self.articles[-1])
+
+    def check_refused_uploads(self, contents, had_file):
+        """Tries the file with no `corrects`, and with each article that had it, and with the latest edition's number."""
+        description = dict(title="Refused", journal="J", field="law", year=2020, language="en", terms="cc0")
+        for corrects in dict.fromkeys([None, *(it.id for it in had_file), self.edition]):
+            if not all(it.is_withdrawn() for it in had_file):
+                expected = "duplicate_file"
+            elif had_file and corrects != had_file[-1].id:
+                expected = "withdrawn_file"
+            elif not had_file and corrects is not None:
+                expected = "not_a_correction"
+            else:
+                continue
+            query = description if corrects is None else dict(description, corrects=corrects)
+            status, reply = self.client.call("POST", "/articles?" + urllib.parse.urlencode(query), contents)
+            assert (status, reply.get("error")) == (409, expected), reply
+            if expected == "withdrawn_file":
+                assert f"article {had_file[-1].id} " in reply["message"]
+                assert reply["message"].endswith(f"Notice {had_file[-1].withdrawn_in}")
+            self.note(expected)
 
     def withdraw(self):
         if not self.articles:
