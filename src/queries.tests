@@ -1,0 +1,49 @@
+import server/scenarios { Reply, anonymous }
+import ./scene { admin, sign_up, with_server }
+
+with scenarios
+
+// The name that a reply refuses, or else its status.
+fn refused_name(reply: Reply) -> Text {
+  if reply.status() != 400 { return "status {reply.status()}" }
+  expect reply.text_at("error") == "bad_request"
+  reply.text_at("field")
+}
+
+test "a misspelled name in a list's query is refused" {
+  with_server(() => {
+    ann = sign_up("ann")
+    path = scene.path_of(scene.four_papers_with_a_gap(admin(), ann))
+    expect refused_name(ann.get("{path}/checksums?portions=test")) == "portions"
+    expect refused_name(ann.get("{path}/checksums?Portion=test")) == "Portion"
+    expect refused_name(ann.get("{path}/checksums?limit=1")) == "limit"
+    expect refused_name(ann.get("{path}/manifest?sinse=1")) == "sinse"
+    expect refused_name(ann.get("/corpus?language=de")) == "language"
+    expect refused_name(ann.get("/articles?field=history")) == "field"
+
+    listed = ann.get("{path}/manifest?portion=test&from=1&limit=10")
+    expect listed.status() == 200 and listed.int_at("entries.size") == 1
+    whole = anonymous().get("{path}/checksums?")
+    expect whole.status() == 200 and whole.body.lines().size == 4
+  })
+}
+
+test "a write with an unknown name in its query changes nothing" {
+  with_server(() => {
+    (keeper, ann) = (admin(), sign_up("ann"))
+    id = scene.four_papers_with_a_gap(keeper, ann).text_at("sample")
+    _ = scene.upload(keeper, "paper 2", corrects: "2")
+    _ = scene.withdraw(keeper, 6)
+    _ = scene.upload(keeper, "paper 2", corrects: "6")
+
+    path = "/articles?title=T&journal=J&field=F&year=2020&language=en&terms=cc0"
+    expect refused_name(keeper.call_with_bytes("POST", "{path}&extention=txt", "paper 9"))
+      == "extention"
+    expect ann.get("/corpus").int_at("edition") == 8
+    saved = keeper.call_with_bytes("POST", "{path}&extension=txt", "paper 9")
+    expect saved.status() == 201 and saved.text_at("file") == "9.txt"
+
+    expect refused_name(ann.post("/samples/{id}/versions?dry_run=1", `{"size": 5}`)) == "dry_run"
+    expect ann.get("/samples/{id}").int_at("versions.size") == 1
+  })
+}
