@@ -47,3 +47,59 @@ test "a write with an unknown name in its query changes nothing" {
     expect ann.get("/samples/{id}").int_at("versions.size") == 1
   })
 }
+
+// The names that README.md gives each route. Any other route takes none.
+const documented = [
+  ("POST /articles", "title journal field year language terms extension corrects"),
+  ("GET /articles", "from limit"),
+  ("GET /samples", "from limit"),
+  ("GET /samples/:id/versions/:number/manifest", "portion since from limit"),
+  ("GET /samples/:id/versions/:number/checksums", "portion since"),
+]
+
+// Each name that some route takes, its near misses, and those that are in paths and bodies.
+fn names_to_try() -> Set<Text> {
+  var names = Set<Text>()
+  for (_, taken) in documented {
+    for name in taken.words() {
+      names.extend(["{name}", name.upper_ascii(), "{name}s", "{name} "])
+    }
+  }
+
+  names.extend(["id", "number", "name", "password", "size", "limit[]", "from,limit", "é", "_"])
+  names
+}
+
+// The routes come from the server, so one that's added later is tried too.
+test "no route ignores a name in its query" {
+  with_server(() => {
+    keeper = admin()
+    id = scene.four_papers_with_a_gap(keeper, keeper).text_at("sample")
+    for (method, pattern) in scenarios.served_routes() {
+      if pattern == "/healthz" { continue }
+      route = "{method} {pattern}"
+      taken = (documented.first_where(it => it.0 == route)?.1 else "").words().list()
+      path = pattern
+        .replace("/samples/:id", "/samples/{id}")
+        .replace(":id", "1")
+        .replace(":number", "1")
+        .replace(":name", "1.pdf")
+
+      valid = Map.of(taken, name => ("{name}", if name == "portion" { "test" } else { "1" }))
+      query = valid.map((name, value) => "{name}={value}").join("&")
+
+      // It takes all of its own names. The upload gets as far as finding that it corrects nothing.
+      if not taken.is_empty() {
+        status = keeper.call(method, "{path}?{query}", if method == "GET" { "" } else { "paper 9" })
+          .status()
+        expect (route, status) == (route, if method == "GET" { 200 } else { 409 })
+      }
+
+      // A name that the route takes is now there twice, which is only refused if it's really read.
+      for name in names_to_try() {
+        reply = keeper.call(method, "{path}?{query}&{name.percent_encode()}=1", "")
+        expect (route, refused_name(reply)) == (route, name)
+      }
+    }
+  })
+}
