@@ -29,10 +29,13 @@
 6. A place is left empty only if no article could fill it, and I'm told why.
 7. Only curators change the corpus, and only I enlarge or split my sample.
 8. A withdrawn file comes back only when a curator's upload names the article that it corrects.
+9. No name in my query is silently ignored.
 
 ## Other rules
 - A file needs `corrects` however long ago it was withdrawn. An article that brought one back before
   there was that rule stays.
+- A query's unknown name is refused before the caller is checked. An empty one, as in `?=test`, is
+  refused with no `field`. `/healthz` takes any query.
 - A withdrawal is final, and deletes the file. Withdrawing again keeps the first reason. A download
   that had already begun may still finish.
 - Fields, languages, terms and journals are compared without regard to case or to spaces at either

@@ -74,7 +74,10 @@ sha256sum -c SHA256SUMS
   gets 409 `not_a_correction`.
 - `only` and `criteria` take `fields`, `languages`, `terms`, `from_year` and `to_year`.
 - A manifest or its checksums can be narrowed to `?portion=NAME`, or to what was added `?since=N`.
-- Lists come in pages. Pass a reply's `next` as `?from=`, and up to 1,000 as `?limit=`.
+- The lists of articles and of samples, and a manifest, come in pages. Pass a reply's `next` as
+  `?from=`, and up to 1,000 as `?limit=`.
+- A query with a name that its route doesn't take gets 400 `bad_request`, with that name in `field`,
+  and nothing is changed. Names are matched exactly, including case.
 - A write that's sent again with the same `Idempotency-Key` header is only done once. A member
   may use 100,000 keys a day. A bulk upload needs none, since a file that's already there or was
   withdrawn gets 409.
@@ -155,6 +158,8 @@ out. That the routes pass them what was asked for, and send what they return, is
 - That enlarging on the same edition and cap gives the same sample as asking for the larger size at
   once.
 - Which refusal an upload gets, and that it leaves no file behind.
+- That no name in a query is ignored. The test tries each route that the server has but `/healthz`,
+  including any that's added later.
 - That valid requests succeed, that a withdrawal marks the article and deletes its file, and that two
   spellings of a label count as one.
 - Requests that overlap, and what survives a crash or a full disk.

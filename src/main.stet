@@ -14,6 +14,7 @@ import ./access
 import ./accounts
 import ./citation_routes
 import ./corpus_routes
+import ./queries
 import ./sample_routes
 import ./state { database }
 
@@ -64,6 +65,7 @@ fn main() {
         http.coded_errors,
         add_routes,
         store: database.upkeep(),
+        order: queries.KnownNamesOnly {},
       )
     })
   }

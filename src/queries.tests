@@ -28,6 +28,20 @@ test "a misspelled name in a list's query is refused" {
   })
 }
 
+test "a query is judged by its decoded names, and HEAD takes those that GET does" {
+  with_server(() => {
+    ann = sign_up("ann")
+    path = "{scene.path_of(scene.four_papers_with_a_gap(admin(), ann))}/checksums"
+    expect ann.get("{path}?&%70ortion=test&").body.lines().size == 1
+    expect refused_name(ann.get("{path}?test")) == "test"
+    expect refused_name(ann.get("{path}??portion=test")) == "?portion"
+    expect ann.get("{path}?=test").status() == 400
+
+    expect ann.call("HEAD", "{path}?portion=test", "").status() == 200
+    expect ann.call("HEAD", "{path}?portions=test", "").status() == 400
+  })
+}
+
 test "a write with an unknown name in its query changes nothing" {
   with_server(() => {
     (keeper, ann) = (admin(), sign_up("ann"))
