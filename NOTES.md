@@ -1,23 +1,7 @@
 # Notes
 
 ## Open questions about the spec
-- **What are proportions of?** The spec doesn't say. Here a researcher names groups by any mix of
-  field, language, reuse terms and years, and gives each a share. Groups may not overlap.
-- **Should another group take the places that one can't fill?** Here they stay empty, and the
-  shortage is explained, since borrowing would skew the sample.
-- **Do reuse terms restrict downloads?** Here they're a label to select by, which is shown with each
-  file. Any member may download any article that hasn't been withdrawn, and anyone may join.
-- **Can a sample be split more than once?** Here it can't, since two splits would put one file in
-  different portions.
-- **Does an enlargement draw on articles that were uploaded later?** Here it does, unless the
-  researcher asks for an earlier edition of the corpus.
-- **Who may draw samples?** Here anyone may join, each account may keep 400 MB of samples for good,
-  and no route closes an account. So a stranger with enough accounts can fill the server's memory. The
-  alternative is for a curator to approve researchers.
-- **Should a draw fill as many places as the cap allows?** Here groups share a journal's cap, and take
-  places in turn. So an earlier place may use up a journal that a later group needed, even where
-  another choice would have filled both. Going back on a pick would fill more, but an enlargement
-  couldn't do that, and so would no longer match a sample that was large from the start.
+None.
 
 ## Rules that must always hold
 1. An enlarged sample contains the smaller one, in the same order. What I cited never changes.
@@ -32,6 +16,18 @@
 9. No name in my query is silently ignored.
 
 ## Other rules
+- A researcher names groups by any mix of field, language, reuse terms and years, and gives each a
+  share. Groups may not overlap.
+- No group borrows the places that another can't fill. They stay empty, and the shortage is explained.
+- Reuse terms are a label to select by, which is shown with each file. Any member may download any
+  article that hasn't been withdrawn.
+- A sample is split only once, since two splits would put one file in different portions.
+- An enlargement draws on the latest edition, unless the researcher asks for an earlier one.
+- Anyone may join and draw samples, with no approval by a curator.
+- A draw never goes back on a pick. So an earlier place may use up a journal that a later group
+  needed, even where another choice would have filled both.
+- The owner has accepted the limits (96 KiB for a recipe, 64 open requests, 400 MB and 100,000 keys a
+  day), and the way that portions are dealt. README.md describes them.
 - A file needs `corrects` however long ago it was withdrawn. An article that brought one back before
   there was that rule stays.
 - A query's unknown name is refused before the caller is checked. An empty one, as in `?=test`, is

@@ -12,6 +12,10 @@ no file is in it twice, and a withdrawn article stays in it as a named gap.
 It listens on 127.0.0.1:8080, and keeps its data in data/. `HOST`, `PORT` and `DATA` change those.
 The admin is a curator, and appoints others. Anyone may join as a researcher.
 
+If you run a public server:
+- Limit who can reach `/join`, since accounts can fill the memory for good.
+- Put a buffering proxy in front, since readers who stall can make others get 503.
+
 ## An example
 This needs curl and jq. A curator uploads twelve articles:
 
@@ -75,7 +79,8 @@ sha256sum -c SHA256SUMS
 - `only` and `criteria` take `fields`, `languages`, `terms`, `from_year` and `to_year`.
 - A manifest or its checksums can be narrowed to `?portion=NAME`, or to what was added `?since=N`.
 - The lists of articles and of samples, and a manifest, come in pages. Pass a reply's `next` as
-  `?from=`, and up to 1,000 as `?limit=`.
+  `?from=`, and up to 1,000 as `?limit=`. In the lists of articles and of samples, a `from` that isn't
+  a reply's `next` gives the first page.
 - A query with a name that its route doesn't take gets 400 `bad_request`, with that name in `field`,
   and nothing is changed. Names are matched exactly, including case.
 - A write that's sent again with the same `Idempotency-Key` header is only done once. A member

@@ -23,6 +23,7 @@ test "anyone with its id sees a saved sample, and only its owner lists it" {
     }
 
     expect ann.get("/samples").text_at("samples.0.id") == id
+    expect ann.get("/samples?from={id}").text_at("samples.0.id") == id
     expect bo.get("/samples").int_at("samples.size") == 0
   })
 }

@@ -67,6 +67,7 @@ test "a member lists the articles and downloads their exact bytes" {
     expect first.int_at("articles.size") == 2 and first.text_at("articles.1.file") == "2.pdf"
     rest = ann.get("/articles?from={first.text_at("next").percent_encode()}")
     expect rest.int_at("articles.size") == 1 and rest.text_at("articles.0.title") == "third"
+    expect ann.get("/articles?limit=2&from=3").body == first.body
 
     expect ann.get("/articles/1").text_at("sha256") == abc_sha256
     expect ann.get("/files/2.pdf").body == "déjà vu"
