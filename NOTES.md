@@ -14,6 +14,10 @@ None.
 7. Only curators change the corpus, and only I enlarge or split my sample.
 8. A withdrawn file comes back only when a curator's upload names the article that it corrects.
 9. No name in my query is silently ignored.
+10. A preview changes nothing. Saving the same request on its edition gives just what it showed,
+    unless the sample has changed or an article has been withdrawn since.
+11. The size and the cap that a preview advises are full, and no larger size or lower cap is.
+12. With `refuse` or `trim`, I never get a version with an empty place.
 
 ## Other rules
 - A researcher names groups by any mix of field, language, reuse terms and years, and gives each a
@@ -40,8 +44,11 @@ None.
 - A gap keeps its group's place and counts toward its journal's cap. If it's corrected, the new
   article isn't drawn into a sample that has the gap.
 - An enlargement at the same size fills empty places, and is refused if it can't fill any.
-- A member's draws, enlargements and splits run one at a time. One that has waited two minutes for
-  its turn is refused with 429, and can be sent again.
+- A member's draws, enlargements, splits and previews run one at a time. One that has waited two
+  minutes for its turn is refused with 429, and can be sent again.
 - A draw, enlargement or split that's repeated with its `Idempotency-Key` shows the same version as
-  the first reply did, but with the gaps and portions that it has now.
+  the first reply did, but with the gaps and portions that it has now. That's so even if `if_short`
+  would now trim it differently, or refuse it.
+- A preview ignores an `Idempotency-Key`, even one that another request has used.
+- An `if_short` of null gets 400, like any other value that isn't one of its three.
 - A split covers every version of the sample, and gaps are dealt into portions like other picks.
