@@ -80,8 +80,9 @@ test "a write that has already been done doesn't save any article or sample agai
     expect write_everything(keeper, ann, id, 2) == [204, 204, 409, 200, 201, 409, 200]
     expect writes > 0 and scenarios.count_writes_containing("cc-by") == writes
 
-    // A new route that writes belongs in `write_everything`.
-    expect scenarios.served_routes().count(((method, _)) => method != "GET") == 7 + 3
+    // A new route that writes belongs in `write_everything`. Three are for sessions, and two are
+    // previews.
+    expect scenarios.served_routes().count(((method, _)) => method != "GET") == 7 + 3 + 2
   })
 }
 
@@ -121,9 +122,12 @@ fn set_up_customer(name: Str) -> Customer {
   _ = owner.get("/files/1.pdf")
 
   id = ask(owner, 3).text_at("sample")
-  _ = scene.split_in_two(owner, id)
-  larger = owner.post("/samples/{id}/versions", `{"size":6,"journal_cap":200,"edition":3}`)
-  _ = checksums(larger, "portion=main&since=1")
+  _ = scene.split_in_two(owner, id, name)
+  enlargement = `{"size":6,"journal_cap":200,"edition":3}`
+  _ = owner.post("/previews", scene.sample_request(3))
+  _ = owner.post("/samples/{id}/previews", enlargement)
+  larger = owner.post("/samples/{id}/versions", enlargement)
+  _ = checksums(larger, "portion=pilot&since=1")
   Customer { people: [owner], staff: [keeper], staff_only: ["POST /articles/*", "/curators/*"] }
 }
 
@@ -133,6 +137,7 @@ test "one researcher can't change or list another's samples, or act as a curator
     :shared("GET /articles/*"),
     :shared("GET /files/*"),
     :shared("GET /corpus"),
+    :shared("POST /previews"),    // It shows nothing but the corpus.
     :untested("POST /articles"),  // corpus_routes.tests tries it as each kind of caller.
     :shared("GET /samples/:id/*"),
   ])

@@ -7,6 +7,7 @@ import server/verbs { Verbs }
 import ./article { Label, Line }
 import ./corpus_routes { Paging }
 import ./draft { Draft }
+import ./preview { Preview }
 import ./recipe { Criteria, Groups, Recipe }
 import ./sample { Extent, JournalCap, Sample, SampleSize }
 import ./sample_views { SampleView, sample_view, version_view }
@@ -23,12 +24,19 @@ const large_work = http.Options { time_limit: 5m, memory: 4 << 30, cpu: 2s }
 // A client's JSON may be indented, and its escapes can triple a label's size.
 const long_recipes = http.Options { max_body: 5 * recipe.max_json_bytes }
 
+// Without this, a long read is stopped whenever the server has other work.
+const long_reads = http.Options { slow: :finish }
+
 pub fn add_routes(edit router: http.Router<Text>) {
   router.read("GET /samples", list_own)
   router.with(large_work, group => {
     group.with(long_recipes, inner => inner.write("POST /samples", create))
     group.write("POST /samples/:id/versions", enlarge)
     group.write("PUT /samples/:id/split", split_sample)
+    group.with(long_reads, reads => {
+      reads.with(long_recipes, inner => inner.read("POST /previews", preview_new))
+      reads.read("POST /samples/:id/previews", preview_enlargement)
+    })
   })
 }
 
@@ -71,6 +79,10 @@ fn NewSample.recipe(self) -> Recipe {
   }
 }
 
+fn NewSample.extent(self, state: State) -> Extent {
+  Extent { size: @size, journal_cap: @journal_cap, edition: edition_to_use(state, @edition) }
+}
+
 // The proof of a change only knows the types of what its closure captures, so this carries a claim.
 type Blank { title: Text, recipe: Recipe }
   claim @recipe.has_separate_groups()
@@ -78,12 +90,10 @@ type Blank { title: Text, recipe: Recipe }
 fn Blank.owned_by(self, owner: Str) -> Sample { Sample { owner, title: @title, recipe: @recipe } }
 
 fn create(caller: SignedIn<Text>, request: Request, new: NewSample) -> Response {
-  in_turn(() => {
+  save_in_turn(() => {
     blank = Blank { title: new.title, recipe: new.recipe() }
     draft = database.read(request, state => {
-      edition = edition_to_use(state, new.edition)
-      extent = Extent { size: new.size, journal_cap: new.journal_cap, edition }
-      Draft(state.articles, blank.owned_by(caller.id), extent)
+      Draft(state.articles, blank.owned_by(caller.id), new.extent(state))
     })
 
     database.write(request, caller, (state, tx) => {
@@ -96,34 +106,47 @@ fn create(caller: SignedIn<Text>, request: Request, new: NewSample) -> Response 
   })
 }
 
+fn preview_new(caller: SignedIn<Text>, request: Request, new: NewSample) -> Preview {
+  in_turn(() => {
+    sample = Sample { owner: caller.id, title: new.title, recipe: new.recipe() }
+    database.read(request, state => {
+      Preview(state.articles, sample, Draft(state.articles, sample, new.extent(state)))
+    })
+  })
+}
+
 data Enlargement is Json {
   size: SampleSize,
   journal_cap: JournalCap? = none,
   edition: Size? = none,
 }
 
+fn Enlargement.extent(self, state: State, sample: Sample) -> Extent {
+  Extent {
+    size: @size,
+    journal_cap: @journal_cap else sample.latest().extent.journal_cap,
+    edition: edition_to_use(state, @edition),
+  }
+}
+
+fn cannot_shrink() -> error.Error {
+  error.conflict("a sample's size and journal cap can't be lowered", code: "cannot_shrink")
+}
+
 // Anything that could refuse a request that once succeeded is tested in the write, so that a repeat
 // with an idempotency key succeeds too.
 fn enlarge(caller: SignedIn<Text>, request: Request, id: Str, asked: Enlargement) -> Response {
-  in_turn(() => {
+  save_in_turn(() => {
     drafted: Draft? = database.read(request, state => {
       sample = own_sample(state, caller.id, id)
       current = sample.latest().extent
-      extent = Extent {
-        size: asked.size,
-        journal_cap: asked.journal_cap else current.journal_cap,
-        edition: edition_to_use(state, asked.edition),
-      }
-
+      extent = asked.extent(state, sample)
       if extent.is_at_least(current) { some(Draft(state.articles, sample, extent)) } else { none }
     })
 
     database.write(request, caller, (state, tx) => {
       var sample = own_sample(state, tx.user_id, id)
-      draft = drafted else fail error.conflict(
-        "a sample's size and journal cap can't be lowered",
-        code: "cannot_shrink",
-      )
+      draft = drafted else fail cannot_shrink()
       check_follows(sample, draft)
       sample.add_version(draft, tx.now)
       state.samples.put(id, sample)
@@ -146,10 +169,24 @@ fn check_follows(sample: Sample, draft: Draft) {
   }
 }
 
+fn preview_enlargement(
+  caller: SignedIn<Text>,
+  request: Request,
+  id: Str,
+  asked: Enlargement,
+) -> Preview {
+  in_turn(() => database.read(request, state => {
+    sample = own_sample(state, caller.id, id)
+    extent = asked.extent(state, sample)
+    if not extent.is_at_least(sample.latest().extent) { fail cannot_shrink() }
+    Preview(state.articles, sample, Draft(state.articles, sample, extent))
+  }))
+}
+
 data NewSplit is Json { portions: Portions }
 
 fn split_sample(caller: SignedIn<Text>, request: Request, id: Str, new: NewSplit) -> Response {
-  in_turn(() => {
+  save_in_turn(() => {
     database.write(request, caller, (state, tx) => {
       var sample = own_sample(state, tx.user_id, id)
       is_new = sample.split is none
@@ -168,16 +205,15 @@ fn split_sample(caller: SignedIn<Text>, request: Request, id: Str, new: NewSplit
 // request is repeated, and a version's whole view can take a megabyte.
 data Receipt is Json { sample: Text, version: Int }
 
-// Runs `change`, which responds with a receipt. A member has one turn at a time, so that there's
-// always one left for others.
-fn in_turn(change: fn() -> Response fails error.Error) -> Response {
-  slots.run_when_free(
-    "samples",
-    () => max_at_once,
-    2m,
-    max_per_tenant: 1,
-    () => show_saved(change()),
-  ) else fail error.new(429, "too many samples are being drawn", code: "busy")
+// A member has one turn at a time, so that there's always one left for others.
+fn in_turn<T>(work: fn() -> T fails error.Error) -> T {
+  slots.run_when_free("samples", () => max_at_once, 2m, max_per_tenant: 1, work)
+    else fail error.new(429, "too many samples are being drawn", code: "busy")
+}
+
+// Runs `change`, which responds with a receipt.
+fn save_in_turn(change: fn() -> Response fails error.Error) -> Response {
+  in_turn(() => show_saved(change()))
 }
 
 // Replaces a receipt with the version that it names.

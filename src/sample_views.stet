@@ -95,12 +95,6 @@ pub fn version_view(articles: Articles, id: Str, sample: Sample, number: Int) ->
 
   version = error.found(sample.version(number))
   (extent, outcome) = (version.extent, version.outcome)
-  groups = List.filled_by(outcome.groups.size, at => {
-    GroupOutcome { places, drawn, shortage } = outcome.groups[at]
-    name = sample.recipe.groups[at].name
-    GroupView { name, places, drawn, shortage: shortage.map(it => shortage_view(articles, it)) }
-  })
-
   VersionView {
     sample: id,
     version: number,
@@ -111,12 +105,20 @@ pub fn version_view(articles: Articles, id: Str, sample: Sample, number: Int) ->
     drawn: outcome.drawn,
     gaps: manifest.count_gaps(articles, sample.picks[..outcome.drawn]),
     fingerprint: outcome.fingerprint,
-    groups,
+    groups: group_views(articles, sample.recipe, outcome),
     portions: if sample.split is some(split) { portion_views(split, outcome.drawn) } else { none },
   }
 }
 
-fn portion_views(split: Split, drawn: Size) -> List<PortionView> {
+pub fn group_views(articles: Articles, recipe: Recipe, outcome: Outcome) -> List<GroupView> {
+  List.filled_by(outcome.groups.size, at => {
+    GroupOutcome { places, drawn, shortage } = outcome.groups[at]
+    name = recipe.groups[at].name
+    GroupView { name, places, drawn, shortage: shortage.map(it => shortage_view(articles, it)) }
+  })
+}
+
+pub fn portion_views(split: Split, drawn: Size) -> List<PortionView> {
   List.filled_by(split.portions.size, at => PortionView {
     name: split.portions[at].name,
     share: split.portions[at].share,

@@ -50,7 +50,6 @@ const two_fields = [
   Group { name: "hist", share: 1, criteria: Criteria { fields: ["history"] } },
 ]
 
-// Asks for a sample of cc-by articles that's two thirds biology and one third history.
 pub fn ask(
   researcher: TestClient,
   size: Int,
@@ -58,6 +57,16 @@ pub fn ask(
   seed: Str = "seed",
   edition: Int? = none,
 ) -> Reply {
+  researcher.post("/samples", sample_request(size, journal_cap, seed, edition))
+}
+
+// Asks for a sample of cc-by articles that's two thirds biology and one third history.
+pub fn sample_request(
+  size: Int,
+  journal_cap: Int = 100,
+  seed: Str = "seed",
+  edition: Int? = none,
+) -> Text {
   var body = json.object()
     .put("title", "Hedging")
     .put("seed", seed)
@@ -66,7 +75,7 @@ pub fn ask(
     .put("only", Criteria { terms: ["cc-by"] })
     .put("groups", two_fields)
   if edition is some(number) { body = body.put("edition", number) }
-  researcher.post("/samples", body.finish())
+  body.finish()
 }
 
 // The path of the version that a reply shows.
