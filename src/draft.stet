@@ -26,7 +26,9 @@ pub type Draft {
     shown.drawn <= max(shown.places, in_group(@picks[..@kept], group))
   }
 
-pub fn Draft.new(articles: Articles, sample: Sample, extent: Extent) -> Draft {
+// Gathering takes most of a draw's time, so the caller does it, and can use the pools again.
+pub fn Draft.new(articles: Articles, pools: [Pool], sample: Sample, extent: Extent) -> Draft {
+  proved require pools == pool.gather(articles, sample.recipe, extent.edition)
   claim result.follows(sample) and result.extent == extent
   claim every pick in result.picks[result.kept..] {
     pool.is_in_edition(pick, articles, sample.recipe, extent.edition)
@@ -45,7 +47,6 @@ pub fn Draft.new(articles: Articles, sample: Sample, extent: Extent) -> Draft {
     }
   }
 
-  pools = pool.gather(articles, sample.recipe, extent.edition)
   order = place_order(sample.recipe.shares(), extent.size)
   picks = draw.draw(sample.picks, pools.map(it => it.queue), order, extent.journal_cap)
   prove every at in sample.picks.size..picks.size {

@@ -1,8 +1,10 @@
-// Shows the version that saving would make.
+// Shows the version that saving would make, and what size or cap would make it full.
 import json { Json }
+import ./advice { Advice }
 import ./draft { Draft }
 import ./manifest
-import ./sample { Sample }
+import ./plan { Plan }
+import ./sample { Extent, Sample }
 import ./sample_views { GroupView, PortionView, group_views, portion_views }
 import ./state { Articles }
 
@@ -17,9 +19,14 @@ pub data Preview is Json {
   portions: List<PortionView>?,
   added: Int,
   added_bytes: Int,  // Gaps count toward `added`, but have no file to download.
+  largest_full_size: Int?,
+  limited_by: Text?,
+  cap_needed: Int?,
 }
 
-pub fn Preview.new(articles: Articles, sample: Sample, draft: Draft) -> Preview {
+pub fn Preview.new(articles: Articles, sample: Sample, asked: Extent) -> Preview {
+  Plan { pools, draft } = Plan(articles, sample, asked)
+  advice = Advice(sample, pools, asked)
   added = draft.picks[draft.kept..]
   Preview {
     size: draft.extent.size,
@@ -32,6 +39,9 @@ pub fn Preview.new(articles: Articles, sample: Sample, draft: Draft) -> Preview 
     portions: portions_after(sample, draft),
     added: added.size,
     added_bytes: added.sum(pick => bytes_to_download(articles, pick.article)),
+    largest_full_size: advice.largest_full_size,
+    limited_by: advice.limited_by.map(group => sample.recipe.groups[group].name),
+    cap_needed: advice.cap_needed,
   }
 }
 

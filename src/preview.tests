@@ -109,6 +109,37 @@ test "a preview counts gaps as added, but not their files" {
   })
 }
 
+const advised = "largest_full_size limited_by cap_needed"
+
+test "a preview gives the largest full size, the group that limits it and the cap that's needed" {
+  with_ten_articles((_, ann) => {
+    expect values(ann.post("/previews", halves(8, 2)), advised) == `5 "history" 4`
+    expect values(ann.post("/previews", halves(2, 4)), "drawn {advised}") == `2 9 "history" 1`
+    expect values(ann.post("/previews", halves(10, 4)), "drawn {advised}") == `9 9 "history" -`
+    expect values(ann.post("/previews", halves(2, 4, `"edition":0`)), "drawn {advised}")
+      == `0 - "biology" -`
+  })
+}
+
+test "the advice for an enlargement is never below the sample's size or cap" {
+  with_ten_articles((keeper, ann) => {
+    path = split_sample_of_five(ann)
+    expect values(ann.post("{path}/previews", extent(8, 3)), advised) == `7 "history" 4`
+    expect values(ann.post("{path}/previews", `{"size": 5}`), advised) == `5 "history" 2`
+
+    short = "/samples/{ann.post("/samples", halves(8, 2)).text_at("sample")}/previews"
+    expect values(ann.post(short, `{"size": 8}`), "added {advised}") == `0 - "history" 4`
+    roomy = "/samples/{ann.post("/samples", halves(2, 50)).text_at("sample")}/previews"
+    expect values(ann.post(roomy, extent(2, 60)), advised) == `9 "history" 50`
+
+    // Article 9 is in the sample, so its gap fills a place.
+    for id in [9, 8] { _ = scene.withdraw(keeper, id) }
+    expect values(ann.post("{path}/previews", extent(8, 4)), advised) == `7 "history" -`
+    expect values(ann.post("{path}/previews", extent(8, 4, `"edition":10`)), advised)
+      == `9 "history" 4`
+  })
+}
+
 test "a preview is refused just as saving is" {
   with_ten_articles((keeper, ann) => {
     path = split_sample_of_five(ann)

@@ -65,6 +65,10 @@ pub fn Sample.latest(self) -> read Version {
   @versions.last() else panic("a saved sample has a version")
 }
 
+// The least size and cap that its next version may have, even if that's its first.
+pub fn Sample.least_size(self) -> SampleSize { @versions.last()?.extent.size else 1 }
+pub fn Sample.least_cap(self) -> JournalCap { @versions.last()?.extent.journal_cap else 1 }
+
 // What's true of every saved sample. Gaps count like any other pick, so nothing can be added in
 // place of one.
 pub spec fn Sample.is_sound(self) -> Bool {

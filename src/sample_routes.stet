@@ -7,6 +7,7 @@ import server/verbs { Verbs }
 import ./article { Label, Line }
 import ./corpus_routes { Paging }
 import ./draft { Draft }
+import ./plan { Plan }
 import ./preview { Preview }
 import ./recipe { Criteria, Groups, Recipe }
 import ./sample { Extent, JournalCap, Sample, SampleSize }
@@ -93,7 +94,7 @@ fn create(caller: SignedIn<Text>, request: Request, new: NewSample) -> Response 
   save_in_turn(() => {
     blank = Blank { title: new.title, recipe: new.recipe() }
     draft = database.read(request, state => {
-      Draft(state.articles, blank.owned_by(caller.id), new.extent(state))
+      Plan(state.articles, blank.owned_by(caller.id), new.extent(state)).draft
     })
 
     database.write(request, caller, (state, tx) => {
@@ -109,9 +110,7 @@ fn create(caller: SignedIn<Text>, request: Request, new: NewSample) -> Response 
 fn preview_new(caller: SignedIn<Text>, request: Request, new: NewSample) -> Preview {
   in_turn(() => {
     sample = Sample { owner: caller.id, title: new.title, recipe: new.recipe() }
-    database.read(request, state => {
-      Preview(state.articles, sample, Draft(state.articles, sample, new.extent(state)))
-    })
+    database.read(request, state => Preview(state.articles, sample, new.extent(state)))
   })
 }
 
@@ -141,7 +140,11 @@ fn enlarge(caller: SignedIn<Text>, request: Request, id: Str, asked: Enlargement
       sample = own_sample(state, caller.id, id)
       current = sample.latest().extent
       extent = asked.extent(state, sample)
-      if extent.is_at_least(current) { some(Draft(state.articles, sample, extent)) } else { none }
+      if extent.is_at_least(current) {
+        some(Plan(state.articles, sample, extent).draft)
+      } else {
+        none
+      }
     })
 
     database.write(request, caller, (state, tx) => {
@@ -179,7 +182,7 @@ fn preview_enlargement(
     sample = own_sample(state, caller.id, id)
     extent = asked.extent(state, sample)
     if not extent.is_at_least(sample.latest().extent) { fail cannot_shrink() }
-    Preview(state.articles, sample, Draft(state.articles, sample, extent))
+    Preview(state.articles, sample, extent)
   }))
 }
 

@@ -348,7 +348,7 @@ test "one member's many requests don't all go ahead of another's" {
 // Turns keep requests from getting here, but a sample mustn't depend on that.
 test "a draft is refused if the sample has been enlarged since" {
   var sample = made_up.sample_of("ann", [made_up.pick(1)])
-  draft = Draft(State {}.articles, sample, Extent { size: 3, journal_cap: 1, edition: 0 })
+  draft = Plan(State {}.articles, sample, Extent { size: 3, journal_cap: 1, edition: 0 }).draft
   check_follows(sample, draft)
   made_up.grow(edit sample, [made_up.pick(2)])
   expect check_follows(sample, draft) fails error.Error { status: 409, .. }

@@ -1,9 +1,9 @@
 // These tests break each rule in `State.rules` on purpose. The routes never do, so nothing else
 // would notice if a rule were weakened or removed.
 import bytes
-import ./draft { Draft }
 import ./draw { Pick }
 import ./made_up
+import ./plan { Plan }
 import ./recipe { Criteria, Group, Recipe }
 import ./sample { Extent, Version }
 import ./split { Portion, Split }
@@ -174,7 +174,7 @@ fn empty_sample(groups: Size, versions: Size, labels: Size) -> Sample {
   var sample = Sample { owner: "bo", title: "Hedging", recipe: Recipe("seed", only, asked) }
   for more in 0..versions {
     extent = Extent { size: groups + more, journal_cap: 1, edition: 0 }
-    sample.add_version(Draft(State {}.articles, sample, extent), Moment.epoch())
+    sample.add_version(Plan(State {}.articles, sample, extent).draft, Moment.epoch())
   }
 
   sample
