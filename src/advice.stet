@@ -19,6 +19,13 @@ pub fn Advice.new(sample: Sample, pools: [Pool], asked: Extent) -> Advice {
   }
 }
 
+// The largest size that would be full, up to the one that was asked for.
+pub fn largest_full_size_within(sample: Sample, pools: [Pool], asked: Extent) -> SampleSize? {
+  order = place_order(sample.recipe.shares(), asked.size)
+  filled = filled_in_a_row(sample.picks, pools.map(pool => pool.queue), order, asked.journal_cap)
+  if filled >= sample.least_size() { filled } else { none }
+}
+
 // How many places come before the first that stays empty. A draw of fewer places is the start of
 // this one, so every size up to the result is full, and no other is.
 fn filled_in_a_row(held: [Pick], queues: [List<Pick>], order: [Int], journal_cap: Int) -> Size {

@@ -1,4 +1,5 @@
 // Tests of the whole server: against crashes, strangers and generated requests.
+import json
 import tasks
 import server/access_test { Customer }
 import server/request_search
@@ -122,12 +123,22 @@ fn set_up_customer(name: Str) -> Customer {
   _ = owner.get("/files/1.pdf")
 
   id = ask(owner, 3).text_at("sample")
-  _ = scene.split_in_two(owner, id, name)
+  _ = scene.split_in_two(owner, id)
   enlargement = `{"size":6,"journal_cap":200,"edition":3}`
   _ = owner.post("/previews", scene.sample_request(3))
   _ = owner.post("/samples/{id}/previews", enlargement)
   larger = owner.post("/samples/{id}/versions", enlargement)
-  _ = checksums(larger, "portion=pilot&since=1")
+  _ = checksums(larger, "portion=main&since=1")
+
+  // A preview shows a group's name, which is how the test can tell whose sample it is. The corpus
+  // has no history, so a size over two wouldn't be full.
+  for if_short in ["refuse", "trim"] {
+    named = owner.post("/samples", scene.sample_request(1).replace(`"bio"`, json.quote(name)))
+    path = "/samples/{named.text_at("sample")}"
+    balanced = json.object().put("size", 2).put("if_short", if_short).finish()
+    for route in ["previews", "versions"] { _ = owner.post("{path}/{route}", balanced) }
+  }
+
   Customer { people: [owner], staff: [keeper], staff_only: ["POST /articles/*", "/curators/*"] }
 }
 

@@ -1,15 +1,42 @@
 // Works out the version that a request asks for. Saving and previewing both start here, so they
 // can't disagree.
+import error
+import json { Json }
+import ./advice
 import ./draft { Draft }
 import ./pool { Pool }
-import ./sample { Extent, Sample }
+import ./sample { Extent, Sample, SampleSize }
 import ./state { Articles }
+
+// What to do if the size that was asked for would leave a place empty.
+pub type IfShort = allow | refuse | trim
+pub IfShort is Json
 
 // `pools` are what the draft was drawn from.
 pub data Plan { pools: List<Pool>, draft: Draft }
 
-pub fn Plan.new(articles: Articles, sample: Sample, asked: Extent) -> Plan {
+pub fn Plan.new(
+  articles: Articles,
+  sample: Sample,
+  asked: Extent,
+  if_short: IfShort = :allow,
+) -> Plan {
+  if asked.size < sample.least_size() or asked.journal_cap < sample.least_cap() {
+    fail error.conflict("a sample's size and journal cap can't be lowered", code: "cannot_shrink")
+  }
+
   pools = pool.gather(articles, sample.recipe, asked.edition)
-  draft = Draft(articles, pools, sample, asked)
+  size = size_to_draw(sample, pools, asked, if_short) else fail error.conflict(
+    "a place would be empty, and a preview without if_short says why",
+    code: "would_be_short",
+  )
+
+  draft = Draft(articles, pools, sample, Extent { ..asked, size })
   Plan { pools, draft }
+}
+
+fn size_to_draw(sample: Sample, pools: [Pool], asked: Extent, if_short: IfShort) -> SampleSize? {
+  if if_short is :allow { return asked.size }
+  full = try advice.largest_full_size_within(sample, pools, asked)
+  if full == asked.size or if_short is :trim { full } else { none }
 }

@@ -3,7 +3,7 @@ import json { Json }
 import ./advice { Advice }
 import ./draft { Draft }
 import ./manifest
-import ./plan { Plan }
+import ./plan { IfShort, Plan }
 import ./sample { Extent, Sample }
 import ./sample_views { GroupView, PortionView, group_views, portion_views }
 import ./state { Articles }
@@ -24,8 +24,14 @@ pub data Preview is Json {
   cap_needed: Int?,
 }
 
-pub fn Preview.new(articles: Articles, sample: Sample, asked: Extent) -> Preview {
-  Plan { pools, draft } = Plan(articles, sample, asked)
+// The advice is about what was asked for, even if the version is trimmed.
+pub fn Preview.new(
+  articles: Articles,
+  sample: Sample,
+  asked: Extent,
+  if_short: IfShort,
+) -> Preview {
+  Plan { pools, draft } = Plan(articles, sample, asked, if_short)
   advice = Advice(sample, pools, asked)
   added = draft.picks[draft.kept..]
   Preview {

@@ -104,7 +104,7 @@ test "a preview counts gaps as added, but not their files" {
     expect values(earlier, "drawn gaps added added_bytes") == "8 2 3 18"
     expect portion_sizes(earlier) == (3, 5) and has_fingerprint(earlier, "ae39f648")
 
-    saved = ann.post("{path}/versions", extent(8, 4, `"edition":10`))
+    saved = ann.post("{path}/versions", extent(8, 4, refuse + `,"edition":10`))
     expect saved.status() == 201 and values(saved, in_both) == values(earlier, in_both)
   })
 }
@@ -215,5 +215,158 @@ test "a preview waits for its member's draw, and not for another's" {
     })
 
     expect replies == [(8, true), (9, true), (9, true), (9, false)]
+  })
+}
+
+const refuse = `"if_short":"refuse"`
+const trim = `"if_short":"trim"`
+
+test "a new sample that would be short is refused or trimmed, as it asks" {
+  with_ten_articles((_, ann) => {
+    for target in ["/previews", "/samples"] {
+      for other in [
+        `"maybe"`,
+        `"Trim"`,
+        `""`,
+        "null",
+        "1",
+        `["trim"]`,
+        `{"trim":null}`,
+        `{"trim":[]}`,
+      ] {
+        expect ann.post(target, halves(8, 2, `"if_short":` + other)).status() == 400
+      }
+
+      expect refusal(ann.post(target, halves(8, 2, refuse))) == "409 would_be_short"
+      expect refusal(ann.post(target, halves(8, 2, trim + `,"edition":0`))) == "409 would_be_short"
+    }
+
+    shown = ann.post("/previews", halves(8, 2, trim))
+    expect values(shown, "size added {advised}") == `5 5 5 "history" 4`
+    saved = ann.post("/samples", halves(8, 2, trim))
+    expect saved.status() == 201 and values(saved, in_both) == values(shown, in_both)
+    expect has_fingerprint(saved, "a5f74a24") and ann.get("/samples").int_at("samples.size") == 1
+    listed = ann.get("{scene.path_of(saved)}/manifest")
+    expect List.filled_by(5, at => listed.int_at("entries.{at}.article.id")) == [3, 9, 2, 7, 5]
+
+    // It's just what asking for that size would have saved, and the next request may be short.
+    expect values(ann.post("/samples", halves(5, 2)), in_both) == values(saved, in_both)
+    expect not ann.get("/samples/{saved.text_at("sample")}").contains("if_short")
+    expect values(scene.enlarge(ann, saved.text_at("sample"), 8), "size drawn") == "8 6"
+  })
+}
+
+test "a size that's full is left as it is, and so is a short one that's allowed" {
+  with_ten_articles((_, ann) => {
+    for (size, if_short) in [(4, trim), (5, trim), (5, refuse), (8, `"if_short":"allow"`)] {
+      expect values(ann.post("/samples", halves(size, 2, if_short)), in_both)
+        == values(ann.post("/samples", halves(size, 2)), in_both)
+    }
+  })
+}
+
+test "an enlargement is refused for shrinking, then for being short, then for adding nothing" {
+  with_ten_articles((_, ann) => {
+    full = split_sample_of_five(ann)
+    expect refusal(ann.post("{full}/versions", `{"size": 8, "if_short": "trim"}`))
+      == "409 nothing_to_add"
+    expect values(ann.post("{full}/previews", extent(8, 2, trim)), "size added") == "5 0"
+    expect refusal(ann.post("{full}/versions", extent(5, 2, refuse))) == "409 nothing_to_add"
+
+    short = "/samples/{ann.post("/samples", halves(8, 2)).text_at("sample")}"
+    for target in ["{short}/previews", "{short}/versions"] {
+      expect ann.post(target, extent(8, 2, `"if_short":"maybe"`)).status() == 400
+      for if_short in [refuse, trim] {
+        expect refusal(ann.post(target, extent(7, 2, if_short))) == "409 cannot_shrink"
+        expect refusal(ann.post(target, extent(8, 1, if_short))) == "409 cannot_shrink"
+        expect refusal(ann.post(target, extent(8, 2, if_short))) == "409 would_be_short"
+      }
+    }
+
+    for path in [full, short] { expect ann.get(path).int_at("versions.size") == 1 }
+  })
+}
+
+test "a sample with empty places is only trimmed to a size that fills them" {
+  with_ten_articles((_, ann) => {
+    first = ann.post("/samples", halves(8, 2))
+    expect has_fingerprint(first, "0e1069b9")
+    path = "/samples/{first.text_at("sample")}/versions"
+    expect refusal(ann.post(path, extent(10, 3, trim))) == "409 would_be_short"
+    second = ann.post(path, extent(10, 4, trim))
+    expect second.status() == 201 and values(second, "version size drawn") == "2 9 9"
+    expect has_fingerprint(second, "7e6f159c")
+
+    // That may be the size that it already has.
+    id = ann.post("/samples", halves(9, 2)).text_at("sample")
+    expect values(ann.post("/samples/{id}/versions", extent(10, 4, trim)), "size drawn") == "9 9"
+  })
+}
+
+test "a save that's sent again shows its first version, though it would now be trimmed differently" {
+  with_ten_articles((keeper, ann) => {
+    for id in [9, 8] { _ = scene.withdraw(keeper, id) }
+    (keyed, body) = (ann.with_header("idempotency-key", "k"), halves(8, 2, trim))
+    first = keyed.post("/samples", body)
+    expect first.int_at("size") == 5 and has_fingerprint(first, "066543bf")
+
+    _ = scene.upload(keeper, "history 5", "history", "Annals")
+    expect keyed.post("/previews", body).int_at("size") == 7
+    expect keyed.post("/samples", body).body == first.body
+    scenarios.kill()
+    scenarios.start([])
+    expect keyed.post("/samples", body).body == first.body
+
+    repeated = sign_up("bo").post("/samples", halves(5, 2, `"edition":12`))
+    expect repeated.text_at("fingerprint") == first.text_at("fingerprint")
+  })
+}
+
+test "a save that's sent again shows its first version, though it would now be refused" {
+  with_ten_articles((keeper, ann) => {
+    if_short = each(refuse, trim)
+    (new, larger) =
+      (ann.with_header("idempotency-key", "a"), ann.with_header("idempotency-key", "b"))
+
+    // A refusal doesn't use up the key.
+    expect refusal(new.post("/samples", halves(8, 2, refuse))) == "409 would_be_short"
+    first = new.post("/samples", halves(2, 2, if_short))
+    path = "/samples/{first.text_at("sample")}/versions"
+    second = larger.post(path, extent(4, 2, if_short))
+    for id in 1..=10 { _ = scene.withdraw(keeper, id) }
+
+    expect refusal(ann.post("/samples", halves(2, 2, if_short))) == "409 would_be_short"
+    expect values(new.post("/samples", halves(2, 2, if_short)), "citation gaps")
+      == "{first.json_at("citation")} 2"
+
+    expect ann.post(path, extent(5, 2)).status() == 201
+    expect values(larger.post(path, extent(4, 2, if_short)), "citation gaps")
+      == "{second.json_at("citation")} 4"
+  })
+}
+
+test "previews, withdrawals and trimmed saves at the same time never leave a place empty" {
+  with_ten_articles((keeper, ann) => {
+    (path, bo) = (split_sample_of_five(ann), sign_up("bo"))
+    replies = simulate(only: [], () => tasks.map_index(6, n => match n {
+      0 => ann.post("{path}/previews", extent(10, 4, trim))
+      1 => ann.post("{path}/versions", extent(10, 4, trim))
+      2 => bo.post("/previews", halves(10, 4, trim))
+      3 => bo.post("/samples", halves(10, 4, trim))
+      else => scene.withdraw(keeper, 2 * n)
+    }))
+
+    // Each withdrawal of a history article takes two off the size, and five is the sample's own.
+    is_enlarged = ann.get(path).int_at("versions.size") == 2
+    for n, reply in replies[..4] {
+      if n == 1 and not is_enlarged {
+        expect refusal(reply) == "409 nothing_to_add"
+      } else {
+        // If the enlargement came before her preview, its gaps still fill their places.
+        kept = if n == 0 { reply.int_at("gaps") } else { 0 }
+        size = 9 - 2 * (reply.int_at("edition") - 10 - kept)
+        expect values(reply, "size drawn") == "{size} {size}"
+      }
+    }
   })
 }

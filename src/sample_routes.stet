@@ -7,13 +7,13 @@ import server/verbs { Verbs }
 import ./article { Label, Line }
 import ./corpus_routes { Paging }
 import ./draft { Draft }
-import ./plan { Plan }
+import ./plan { IfShort, Plan }
 import ./preview { Preview }
 import ./recipe { Criteria, Groups, Recipe }
 import ./sample { Extent, JournalCap, Sample, SampleSize }
 import ./sample_views { SampleView, sample_view, version_view }
 import ./split { Portions }
-import ./state { State, database }
+import ./state { Articles, State, database }
 
 const max_versions = 100
 
@@ -59,6 +59,7 @@ data NewSample is Json {
   only: Criteria = Criteria {},
   groups: Groups,
   edition: Size? = none,
+  if_short: IfShort = :allow,
 }
 
 fn NewSample.recipe(self) -> Recipe {
@@ -90,16 +91,32 @@ type Blank { title: Text, recipe: Recipe }
 
 fn Blank.owned_by(self, owner: Str) -> Sample { Sample { owner, title: @title, recipe: @recipe } }
 
+// Anything that could refuse a request that once succeeded is only raised in the write, so that a
+// repeat with an idempotency key succeeds too.
+type Drafted = ready(Draft) | refused(error.Error)
+
+fn draft_next(articles: Articles, sample: Sample, asked: Extent, if_short: IfShort) -> Drafted {
+  plan = Plan(articles, sample, asked, if_short) catch refusal { return :refused(refusal) }
+  :ready(plan.draft)
+}
+
+fn Drafted.draft(self) -> read Draft {
+  match self {
+    :ready(draft) => draft
+    :refused(refusal) => fail refusal
+  }
+}
+
 fn create(caller: SignedIn<Text>, request: Request, new: NewSample) -> Response {
   save_in_turn(() => {
     blank = Blank { title: new.title, recipe: new.recipe() }
-    draft = database.read(request, state => {
-      Plan(state.articles, blank.owned_by(caller.id), new.extent(state)).draft
+    drafted = database.read(request, state => {
+      draft_next(state.articles, blank.owned_by(caller.id), new.extent(state), new.if_short)
     })
 
     database.write(request, caller, (state, tx) => {
       var sample = blank.owned_by(tx.user_id)
-      sample.add_version(draft, tx.now)
+      sample.add_version(drafted.draft(), tx.now)
       id = tx.new_id()
       state.samples.insert(id, sample)
       http.json_of(201, Receipt { sample: id, version: 1 })
@@ -110,7 +127,10 @@ fn create(caller: SignedIn<Text>, request: Request, new: NewSample) -> Response 
 fn preview_new(caller: SignedIn<Text>, request: Request, new: NewSample) -> Preview {
   in_turn(() => {
     sample = Sample { owner: caller.id, title: new.title, recipe: new.recipe() }
-    database.read(request, state => Preview(state.articles, sample, new.extent(state)))
+    database.read(
+      request,
+      state => Preview(state.articles, sample, new.extent(state), new.if_short),
+    )
   })
 }
 
@@ -118,6 +138,7 @@ data Enlargement is Json {
   size: SampleSize,
   journal_cap: JournalCap? = none,
   edition: Size? = none,
+  if_short: IfShort = :allow,
 }
 
 fn Enlargement.extent(self, state: State, sample: Sample) -> Extent {
@@ -128,28 +149,16 @@ fn Enlargement.extent(self, state: State, sample: Sample) -> Extent {
   }
 }
 
-fn cannot_shrink() -> error.Error {
-  error.conflict("a sample's size and journal cap can't be lowered", code: "cannot_shrink")
-}
-
-// Anything that could refuse a request that once succeeded is tested in the write, so that a repeat
-// with an idempotency key succeeds too.
 fn enlarge(caller: SignedIn<Text>, request: Request, id: Str, asked: Enlargement) -> Response {
   save_in_turn(() => {
-    drafted: Draft? = database.read(request, state => {
+    drafted = database.read(request, state => {
       sample = own_sample(state, caller.id, id)
-      current = sample.latest().extent
-      extent = asked.extent(state, sample)
-      if extent.is_at_least(current) {
-        some(Plan(state.articles, sample, extent).draft)
-      } else {
-        none
-      }
+      draft_next(state.articles, sample, asked.extent(state, sample), asked.if_short)
     })
 
     database.write(request, caller, (state, tx) => {
       var sample = own_sample(state, tx.user_id, id)
-      draft = drafted else fail cannot_shrink()
+      draft = drafted.draft()
       check_follows(sample, draft)
       sample.add_version(draft, tx.now)
       state.samples.put(id, sample)
@@ -180,9 +189,7 @@ fn preview_enlargement(
 ) -> Preview {
   in_turn(() => database.read(request, state => {
     sample = own_sample(state, caller.id, id)
-    extent = asked.extent(state, sample)
-    if not extent.is_at_least(sample.latest().extent) { fail cannot_shrink() }
-    Preview(state.articles, sample, extent)
+    Preview(state.articles, sample, asked.extent(state, sample), asked.if_short)
   }))
 }
 
