@@ -31,16 +31,33 @@ def upload_range(token, numbers):
     return [upload(client, b"paper %d" % n, f"f{n % FIELDS}", journal_of(n)) for n in numbers]
 
 
+def check_advice(client, asked, first_empty):
+    """`first_empty` is what redraw.py found at the largest size."""
+    full_size, group = first_empty or (MAX_SIZE, None)
+    largest = dict(asked, size=MAX_SIZE, if_short="trim")
+    preview, saved = (client.timed("POST", path, largest) for path in ("/previews", "/samples"))
+    assert preview["largest_full_size"] == saved["size"] == saved["drawn"] == full_size
+    assert preview.get("limited_by") == (first_empty and f"g{group}")
+    assert preview["fingerprint"] == saved["fingerprint"]
+
+    cap = client.timed("POST", "/previews", dict(asked, size=full_size))["cap_needed"]
+    for tried, status in (cap - 1, 409), (cap, 201):
+        assert client.call("POST", "/samples", dict(asked, size=full_size, journal_cap=tried, if_short="refuse"))[0] == status
+
+
 def check_largest_sample(client, articles):
     """Returns the path of its last version's checksums."""
     shares, cap = [1 + n % 7 for n in range(FIELDS)], min(ARTICLES // 20, 1000)
     groups = [dict(name=f"g{n}", share=share, criteria=dict(fields=[f"f{n}"])) for n, share in enumerate(shares)]
     small_size = min(ARTICLES, MAX_SIZE) // 2
-    small = client.timed("POST", "/samples", dict(title="T", seed="s", size=small_size, journal_cap=cap, groups=groups))
+    asked = dict(title="T", seed="s", size=small_size, journal_cap=cap, groups=groups)
+    small = client.timed("POST", "/samples", asked)
     path = f"/samples/{small['sample']}"
     split = [dict(name=f"p{n}", share=n + 1) for n in range(20)]
     client.timed("PUT", f"{path}/split", dict(portions=split))
+    preview = client.timed("POST", f"{path}/previews", dict(size=MAX_SIZE))
     large = client.timed("POST", f"{path}/versions", dict(size=MAX_SIZE))
+    assert all(preview[name] == large[name] for name in large.keys() - {"sample", "version", "citation"})
 
     # Each is drawn from nothing, since on one edition and cap an enlargement gives the same as that.
     for version in small, large:
@@ -54,6 +71,7 @@ def check_largest_sample(client, articles):
         listed = client.send("GET", f"{path}/versions/2/checksums?portion={name}").decode().splitlines()
         assert listed == [line for line, portion in zip(lines, dealt) if portion == name]
 
+    check_advice(client, asked, redraw.first_empty_place(groups, shown))
     client.timed("GET", f"{path}/versions/2")
     client.timed("GET", f"{path}/versions/2/manifest?limit=1000")
     return f"{path}/versions/2/checksums"

@@ -44,6 +44,15 @@ CASES = {
     "same_file",
     "over_cap",
     "over five capped journals",
+    "would_be_short",
+    "a trimmed sample",
+    "a trimmed enlargement",
+    "a preview of a split sample",
+    "a preview that adds a gap",
+    "advice to grow past the size asked for",
+    "advice to lower the cap",
+    "advice to raise the cap",
+    "advice that fills a sample's empty places",
 }
 
 
@@ -136,6 +145,7 @@ class History:
         ]
         recipe = dict(seed=rng.choice(SEEDS), only=self.in_own_years(rng.choice(ONLY)), groups=groups)
         asked = dict(size=rng.randint(1, 14), journal_cap=rng.randint(1, 3), **self.some_edition())
+        self.check_previews("/previews", dict(recipe, title="T", **asked), Sample("", recipe, []))
         reply = self.client.send("POST", "/samples", dict(recipe, title="T", **asked))
         first = self.drawn(recipe, [], {"edition": self.edition, **asked})
         self.samples.append(Sample(f"/samples/{reply['sample']}", recipe, [first]))
@@ -149,6 +159,7 @@ class History:
         asked = dict(size=last.extent["size"] + rng.choice([0, 0, 1, 2, 7]), **self.some_edition())
         if rng.random() < 0.3:
             asked["journal_cap"] = last.extent["journal_cap"] + 1
+        self.check_previews(f"{sample.path}/previews", asked, sample)
         version = self.drawn(sample.recipe, last.picks, {**last.extent, "edition": self.edition, **asked})
         status, reply = self.client.call("POST", f"{sample.path}/versions", asked)
         is_same_size, has_added = asked["size"] == last.extent["size"], version.picks != last.picks
@@ -171,6 +182,70 @@ class History:
         self.client.send("PUT", f"{sample.path}/split", dict(portions=PORTIONS))
         sample.portion_of = sample.portion_of or {}
         self.check_lists(sample, len(sample.versions))
+
+    def foresee(self, asked, sample):
+        """Returns a request's advice, and the version that each `if_short` makes, or None if it's refused."""
+        last = sample.versions[-1] if sample.versions else Version(dict(size=1, journal_cap=1), [], [])
+        extent = {**last.extent, "edition": self.edition}
+        extent = {name: asked.get(name, default) for name, default in extent.items()}
+        advice = redraw.advise(self.articles, sample.recipe, last.picks, last.extent, **extent)
+
+        def at_size(size):
+            sized = dict(extent, size=size)
+            return Version(sized, *redraw.draw(self.corpus, sample.recipe, last.picks, **sized))
+
+        version = at_size(extent["size"])
+        if len(version.picks) == extent["size"]:
+            return advice, dict(allow=version, refuse=version, trim=version)
+        trimmed = at_size(advice["largest_full_size"]) if "largest_full_size" in advice else None
+        return advice, dict(allow=version, refuse=None, trim=trimmed)
+
+    def check_previews(self, path, asked, sample):
+        advice, versions = self.foresee(asked, sample)
+        held = sample.versions[-1].picks if sample.versions else []
+        for if_short, version in versions.items():
+            status, reply = self.client.call("POST", path, dict(asked, if_short=if_short))
+            if version is None:
+                assert (status, reply["error"]) == (409, "would_be_short")
+                self.note("would_be_short")
+                continue
+            assert status == 200, reply
+            self.check_version(reply, version)
+            added = [it for _, it in version.picks[len(held) :]]
+            rest = dict(advice, added=len(added), added_bytes=sum(len(it.contents) for it in added if not it.is_withdrawn()))
+            if sample.portion_of is not None:
+                dealt = redraw.deal(version.picks, PORTIONS)
+                rest["portions"] = [dict(it, drawn=dealt.count(it["name"])) for it in PORTIONS]
+            checked = {*version.extent, "drawn", "gaps", "fingerprint", "groups"}
+            assert {name: value for name, value in reply.items() if name not in checked} == rest, (reply, rest)
+            self.note("a preview of a split sample", "portions" in rest)
+            self.note("a preview that adds a gap", any(it.is_withdrawn() for it in added))
+
+        cap = versions["allow"].extent["journal_cap"]
+        self.note("advice to grow past the size asked for", advice.get("largest_full_size", 0) > asked["size"])
+        self.note("advice to lower the cap", advice.get("cap_needed", cap) < cap)
+        self.note("advice to raise the cap", advice.get("cap_needed", cap) > cap)
+        was_short = sample.versions and len(held) < sample.versions[-1].extent["size"]
+        self.note("advice that fills a sample's empty places", was_short and "largest_full_size" in advice)
+
+    def check_balanced_saves(self, recipe):
+        """Grows a sample of its own through the history's editions, and never leaves a place empty."""
+        sample = Sample("/samples", recipe, [])
+        for step, edition in enumerate(range(self.edition, self.first_edition, -8)[::-1]):
+            last = sample.versions[-1] if sample.versions else None
+            asked = dict(size=3 + (last.extent["size"] if last else 0), journal_cap=1 + step // 2, edition=edition)
+            if_short = "refuse" if step % 3 == 2 else "trim"
+            version = self.foresee(asked, sample)[1][if_short]
+            body = asked if last else dict(recipe, title="Balanced", **asked)
+            status, reply = self.client.call("POST", sample.path, dict(body, if_short=if_short))
+            if version is None or (last and version.picks == last.picks):
+                assert (status, reply["error"]) == (409, "nothing_to_add" if version else "would_be_short")
+                continue
+            assert status == 201 and reply["drawn"] == reply["size"], reply
+            self.check_version(reply, version)
+            self.note("a trimmed enlargement" if last else "a trimmed sample", reply["size"] < asked["size"])
+            sample.path = f"/samples/{reply['sample']}/versions"
+            sample.versions.append(version)
 
     def note(self, case, came_up=True):
         self.seen[case] += bool(came_up)
@@ -258,6 +333,7 @@ class History:
                 self.check_version(self.client.send("GET", f"{sample.path}/versions/{number}"), version)
                 self.check_lists(sample, number)
             self.check_repeat(sample)
+            self.check_balanced_saves(sample.recipe)
 
         for article in self.articles:
             status, body = self.client.call("GET", f"/files/{article.id}.pdf")

@@ -111,6 +111,34 @@ def draw(corpus, recipe, held, size, journal_cap, edition):
     return picks, shown
 
 
+def advise(corpus, recipe, held, least, size, journal_cap, edition):
+    """Returns a preview's advice, by trying each size and cap from those in `least`. It's only for a small corpus."""
+    beyond = len(corpus) + 1  # No size this large is full, and no cap this high is reached.
+
+    def is_full(size, cap):
+        return len(draw(corpus, recipe, held, size, cap, edition)[0]) == size
+
+    sizes = range(least["size"], beyond)
+    caps = range(least["journal_cap"], least["journal_cap"] + beyond)
+    groups = recipe["groups"]
+    _, shown = draw(corpus, recipe, held, max(beyond, least["size"]), journal_cap, edition)
+    advice = dict(
+        largest_full_size=next((it for it in reversed(sizes) if is_full(it, journal_cap)), None),
+        limited_by=groups[first_empty_place(groups, shown)[1]]["name"],
+        cap_needed=next((it for it in caps if is_full(size, it)), None),
+    )
+    return {name: value for name, value in advice.items() if value is not None}
+
+
+def first_empty_place(groups, shown):
+    """Returns how many places come before it, and its group, or else None."""
+    left = [it["drawn"] for it in shown]
+    for place, group in enumerate(place_order([it["share"] for it in groups], sum(it["places"] for it in shown))):
+        left[group] -= 1
+        if left[group] < 0:
+            return place, group
+
+
 def deal(picks, portions):
     """Returns the name of each pick's portion."""
     total = sum(it["share"] for it in portions)
