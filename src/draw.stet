@@ -14,6 +14,7 @@ pub fn draw(held: [Pick], queues: [List<Pick>], order: [Int], journal_cap: Int) 
     every pick in queue { pick.group == group }
   }
 
+  claim result == picks_for(held, queues, order, journal_cap)
   claim result.starts_with(held)
   claim has_no_file_twice(result)
   claim is_within_cap(result, journal_cap)
@@ -42,6 +43,7 @@ pub fn draw(held: [Pick], queues: [List<Pick>], order: [Int], journal_cap: Int) 
 
   var due = List.filled(queues.size, 0), tried = List.filled(queues.size, 0)
   for done, group in order {
+    invariant selection.picks == picks_for(held, queues, order[..done], journal_cap)
     invariant selection.picks.starts_with(held) and selection.journal_cap == journal_cap
     invariant every at in held.size..selection.picks.size {
       0 <= selection.picks[at].group < queues.size
@@ -63,6 +65,28 @@ pub fn draw(held: [Pick], queues: [List<Pick>], order: [Int], journal_cap: Int) 
   }
 
   selection.picks
+}
+
+// README.md's rule for filling places, one at a time.
+pub spec fn picks_for(held: [Pick], queues: [List<Pick>], order: [Int], cap: Int) -> [Pick] {
+  group = order.last() else return held
+  earlier = picks_for(held, queues, order[..order.size - 1], cap)
+  if in_group(earlier, group) >= order.count(it => it == group) { return earlier }
+  queue = queues.get(group) else return earlier
+  at = first_unbarred(earlier, queue, cap) else return earlier
+  earlier + [queue[at]]
+}
+
+pub spec fn first_unbarred(picks: [Pick], queue: [Pick], cap: Int) -> Int? {
+  claim if result is some(first) {
+    0 <= first < queue.size
+      and not is_barred(picks, queue[first], cap)
+      and every at in 0..first { is_barred(picks, queue[at], cap) }
+  } else {
+    every pick in queue { is_barred(picks, pick, cap) }
+  }
+
+  queue.find_where(pick => not is_barred(picks, pick, cap))
 }
 
 pub spec fn has_no_file_twice(picks: [Pick]) -> Bool {
@@ -115,6 +139,8 @@ fn Selection.bars(self, pick: Pick) -> Bool {
 // Returns false if the pick is barred.
 fn Selection.offer(edit self, pick: Pick) -> Bool {
   claim @picks == if result { old @picks + [pick] } else { old @picks }
+  claim result == not (old self).bars(pick)
+  claim if not result { identical(self, old self) }
   claim @journal_cap == old @journal_cap and @bars(pick)
   claim every other: Pick {
     if (old self).bars(other) { @bars(other) }
@@ -136,6 +162,10 @@ fn Selection.add_first(edit self, queue: [Pick], edit tried: Int) -> Bool {
     tried > 0 and @picks == old @picks + [queue[tried - 1]]
   } else {
     tried == queue.size and @picks == old @picks
+  }
+
+  claim if every at in 0..old tried { (old self).bars(queue[at]) } {
+    first_unbarred(old @picks, queue, @journal_cap) == if result { some(tried - 1) } else { none }
   }
 
   claim every at in old tried..tried { @bars(queue[at]) }
