@@ -55,6 +55,18 @@ pub proof fn a_larger_size_takes_no_place_away(shares: [Share], size: Int, large
   if size < larger { a_larger_size_takes_no_place_away(shares, size, larger - 1) }
 }
 
+pub proof fn a_smaller_size_is_the_start(shares: [Share], size: Int, larger: Int) {
+  require 0 <= size <= larger
+  claim quota_order(shares, larger).size == larger
+  claim quota_order(shares, larger)[..size] == quota_order(shares, size)
+
+  decreases larger
+
+  if larger > 0 {
+    a_smaller_size_is_the_start(shares, min(size, larger - 1), larger - 1)
+  }
+}
+
 // Returns who gets each place in turn, as an index into `shares`.
 pub fn place_order(shares: [Share], size: Places) -> List<Int> {
   require 1 <= shares.size <= max_shares

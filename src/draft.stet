@@ -3,6 +3,7 @@
 import ./apportion { place_order }
 import ./draw { Pick, has_no_file_twice, in_group }
 import ./fingerprint { fingerprint }
+import ./fullness { would_be_full }
 import ./pool { Pool }
 import ./recipe { Recipe }
 import ./sample { Extent, GroupOutcome, Outcome, Sample }
@@ -30,6 +31,7 @@ pub type Draft {
 pub fn Draft.new(articles: Articles, pools: [Pool], sample: Sample, extent: Extent) -> Draft {
   proved require pools == pool.gather(articles, sample.recipe, extent.edition)
   claim result.follows(sample) and result.extent == extent
+  claim result.outcome.is_full() == would_be_full(sample, pools, extent.size, extent.journal_cap)
   claim every pick in result.picks[result.kept..] {
     pool.is_in_edition(pick, articles, sample.recipe, extent.edition)
   }

@@ -4,6 +4,7 @@ import error
 import json { Json }
 import ./advice
 import ./draft { Draft }
+import ./fullness { would_be_full }
 import ./pool { Pool }
 import ./sample { Extent, Sample, SampleSize }
 import ./state { Articles }
@@ -21,6 +22,27 @@ pub fn Plan.new(
   asked: Extent,
   if_short: IfShort = :allow,
 ) -> Plan {
+  spec gathered = pool.gather(articles, sample.recipe, asked.edition)
+  claim if succeeds and if_short is not :allow { result.draft.outcome.is_full() }
+  claim succeeds
+    == (asked.size >= sample.least_size()
+      and asked.journal_cap >= sample.least_cap()
+      and match if_short {
+        :allow => true
+        :refuse => would_be_full(sample, gathered, asked.size, asked.journal_cap)
+        :trim => would_be_full(sample, gathered, sample.least_size(), asked.journal_cap)
+      })
+
+  // Only `trim` changes what was asked for, and it takes off no more than it has to.
+  claim if succeeds {
+    extent = result.draft.extent
+    extent == Extent { ..asked, size: extent.size }
+      and sample.least_size() <= extent.size <= asked.size
+      and every size in extent.size + 1..=asked.size {
+        if_short is :trim and not would_be_full(sample, gathered, size, asked.journal_cap)
+      }
+  }
+
   if asked.size < sample.least_size() or asked.journal_cap < sample.least_cap() {
     fail error.conflict("a sample's size and journal cap can't be lowered", code: "cannot_shrink")
   }

@@ -31,6 +31,10 @@ pub spec fn GroupOutcome.explains_empty_places(self) -> Bool {
 // The version is the sample's first `drawn` picks.
 pub data Outcome { drawn: Size, fingerprint: Text, groups: List<GroupOutcome> }
 
+pub spec fn Outcome.is_full(self) -> Bool {
+  every group in @groups { group.drawn >= group.places }
+}
+
 // Whether it tells the truth about these picks, and gives each group its places out of `size`.
 pub spec fn Outcome.describes(self, picks: [Pick], recipe: Recipe, size: Int) -> Bool {
   @drawn == picks.size
