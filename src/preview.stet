@@ -31,6 +31,18 @@ pub fn Preview.new(
   asked: Extent,
   if_short: IfShort,
 ) -> Preview {
+  claim succeeds == (Plan(articles, sample, asked, if_short) returns _)
+  claim if succeeds and Plan(articles, sample, asked, if_short) returns plan {
+    would_save = plan.draft
+    result.size == would_save.extent.size
+      and result.journal_cap == would_save.extent.journal_cap
+      and result.edition == would_save.extent.edition
+      and result.drawn == would_save.outcome.drawn
+      and result.fingerprint == would_save.outcome.fingerprint
+      and result.gaps == would_save.picks.count(pick => manifest.is_gap(articles, pick))
+      and result.added == would_save.picks.size - sample.picks.size
+  }
+
   Plan { pools, draft } = Plan(articles, sample, asked, if_short)
   advice = Advice(sample, pools, asked)
   added = draft.picks[draft.kept..]
