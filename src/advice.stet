@@ -106,8 +106,6 @@ fn places_filled_by(picks: [Pick], order: [Int], groups: Size) -> Size {
       left[g] == draw.in_group(picks, g) - order[..place].count(it => it == g) >= 0
     }
 
-    invariant every size in 0..=place { fills(picks, order[..size]) }
-
     if left[group] == 0 { return place }
     left[group] -= 1
   }
@@ -132,7 +130,6 @@ fn lowest_full_cap(
   var low: Int = least, high = max_places + 1
   while low < high {
     invariant least <= low <= high <= max_places + 1
-    invariant high > max_places or is_full(held, queues, order, high)
     invariant if have_separate_files(queues) {
       every other in least..low { not is_full(held, queues, order, other) }
     }

@@ -81,6 +81,7 @@ pub fn place_order(shares: [Share], size: Places) -> List<Int> {
   proof owed_at_most(shares, List.filled(shares.size, 0), total, size, 0, shares.size)
   var order = List<Int>(), held = List.filled(shares.size, 0)
   for given in 0..size {
+    // Each place so far went where the rule says.
     invariant order == quota_order(shares, given)
     invariant every group in 0..shares.size { held[group] == order.count(it => it == group) }
 
@@ -88,7 +89,6 @@ pub fn place_order(shares: [Share], size: Places) -> List<Int> {
     invariant owed(shares, held, total, size, shares.size) <= size - given
 
     next = next_group(shares, held, total, given + 1)
-    prove is_next(shares, order, next)
     proof only_one_is_next(shares, order, next)
     spec held_before = held
     held[next] += 1

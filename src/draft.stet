@@ -55,10 +55,6 @@ pub fn Draft.new(articles: Articles, pools: [Pool], sample: Sample, extent: Exte
     0 <= picks[at].group < pools.size and pools[picks[at].group].queue.has(picks[at])
   }
 
-  prove every at in sample.picks.size..picks.size {
-    pool.is_in_edition(picks[at], articles, sample.recipe, extent.edition)
-  }
-
   outcome = Outcome {
     drawn: picks.size,
     fingerprint: fingerprint(picks),

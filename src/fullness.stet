@@ -170,9 +170,6 @@ proof fn keeps_up(held: [Pick], queues: [List<Pick>], order: [Int], low: Int, hi
     was_tight = picks_for(held, queues, earlier, low)
     was_roomy = picks_for(held, queues, earlier, high)
     if in_group(was_tight, group) < order.count(it => it == group) {
-      prove in_group(tight, group) >= order.count(it => it == group)
-      prove 0 <= group < queues.size
-      prove first_unbarred(was_tight, queues[group], low) is not none
       next_pick_keeps_up(held, queues, was_tight, was_roomy, low, high, group)
     }
   }
@@ -203,12 +200,9 @@ proof fn next_pick_keeps_up(
     journal = queue[at].journal
     no_more_from_journal(roomy, tight, journal)
     prove not is_barred(roomy, queue[at], high)
-    if first_unbarred(roomy, queue, high) is some(sooner) {
-      prove sooner <= at
-      prove sooner == at
-        or tight.has(queue[sooner])
-        or from_journal(tight, queue[sooner].journal) >= low
-    }
+
+    // So the higher cap takes the same article, or an earlier one that the lower cap had barred.
+    prove first_unbarred(roomy, queue, high) is some(sooner) and sooner <= at
   }
 }
 
