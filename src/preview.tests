@@ -180,6 +180,15 @@ test "a sample that has all of its versions can still be previewed" {
   })
 }
 
+test "a member who has used their quota can still preview" {
+  set_time_limit(120s)
+  with_ten_articles((_, ann) => {
+    for _ in 0..1_000 { expect ann.post("/samples", halves(1, 1)).status() == 201 }
+    expect ann.post("/samples", halves(1, 1)).contains("You may keep 1,000 samples")
+    expect values(ann.post("/previews", halves(1, 1)), "added") == "1"
+  })
+}
+
 test "a preview is worked out afresh, stores nothing and leaves its idempotency key unused" {
   with_ten_articles((keeper, ann) => {
     path = split_sample_of_five(ann)
