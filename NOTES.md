@@ -49,6 +49,6 @@ None.
 - A draw, enlargement or split that's repeated with its `Idempotency-Key` shows the same version as
   the first reply did, but with the gaps and portions that it has now. That's so even if `if_short`
   would now trim it differently, or refuse it.
-- A preview ignores an `Idempotency-Key`, even one that another request has used.
+- A preview ignores an `Idempotency-Key`, even one that's empty, or that another request has used.
 - An `if_short` of null gets 400, like any other value that isn't one of its three.
 - A split covers every version of the sample, and gaps are dealt into portions like other picks.

@@ -40,11 +40,17 @@ id=$(curl -s -H "$ann" $url/samples --json '{
 curl -s -H "$ann" -X PUT $url/samples/$id/split --json '{"portions": [{"name": "pilot", "share": 1}, {"name": "main", "share": 2}]}'
 ```
 
-She enlarges it to nine. Biology has six places but only two journals, so the reply explains a
-shortage. Then she fetches the files that she doesn't have yet, and checks them all:
+She wants nine, and previews that first, since it can't be undone. Biology has six places but only
+two journals, so the reply explains a shortage. It says that six would be full, or nine with a cap of 3:
 
 ```sh
-curl -s -H "$ann" $url/samples/$id/versions --json '{"size": 9}' | jq
+curl -s -H "$ann" $url/samples/$id/previews --json '{"size": 9}' | jq
+```
+
+She enlarges it with that cap. Then she fetches the files that she doesn't have yet, and checks them all:
+
+```sh
+curl -s -H "$ann" $url/samples/$id/versions --json '{"size": 9, "journal_cap": 3, "if_short": "refuse"}' | jq
 curl -s $url/samples/$id/versions/2/checksums > SHA256SUMS
 grep -v '^#' SHA256SUMS | while read -r sum name; do
   [ -e "$name" ] || curl -sf --remove-on-error -H "$ann" -O "$url/files/$name"
@@ -62,9 +68,11 @@ sha256sum -c SHA256SUMS
 | `GET /articles`, `/articles/:id` | member | Describes articles |
 | `GET /files/:name` | member | Downloads a file, or gives 410 if it was withdrawn |
 | `GET /corpus` | member | The latest edition, and counts by field, language, terms and year |
-| `POST /samples` | member | Draws and saves version 1. `only`, `criteria` and `edition` are optional |
+| `POST /samples` | member | Draws and saves version 1. `only`, `criteria`, `edition` and `if_short` are optional |
+| `POST /previews` | member | Shows what that would save, and what size or cap would be full |
 | `GET /samples` | member | Lists their own samples |
-| `POST /samples/:id/versions` | owner | Enlarges it to `size`, optionally with a higher `journal_cap`, or from an `edition` |
+| `POST /samples/:id/versions` | owner | Enlarges it to `size`, optionally with a higher `journal_cap`, an `edition` or `if_short` |
+| `POST /samples/:id/previews` | owner | Shows what that would save, and what size or cap would be full |
 | `PUT /samples/:id/split` | owner | Splits it into `portions`, once |
 | `GET /samples/:id` | anyone with the id | Its recipe and versions |
 | `GET /samples/:id/versions/:n` | the same | Its citation, groups, shortages, portions and count of gaps |
@@ -91,6 +99,34 @@ sha256sum -c SHA256SUMS
   versions, and its recipe may take 96 KiB as it's shown. A member may keep 1,000 samples, with
   2,000,000 articles between them, in 400 MB of the server's memory. An article takes about 120
   bytes of that, and each group takes about 100 in each version.
+
+## Keeping a sample balanced
+A version is **full** if it has no empty place. A gap fills its place.
+
+A preview takes the same body as saving, and shows the version that saving would make now, with no
+`sample`, `version` or `citation`. To save just what it showed, send its `edition` too. It also has:
+
+| Name | What it is |
+|-|-|
+| `added` | How many articles would be new to the sample, including gaps |
+| `added_bytes` | The total size of their files, leaving out gaps |
+| `largest_full_size` | The largest size, up to 100,000, that would be full with this cap and edition |
+| `limited_by` | The group whose place would be the first to stay empty at size 100,000 |
+| `cap_needed` | The lowest cap at which the size asked for would be full on this edition |
+
+Each of the last three is left out if there's none. An enlargement is never advised a size or a cap
+below the sample's own. A preview saves nothing, and uses no quota or `Idempotency-Key`. It's refused
+as saving would be, except for the quotas, the limit on versions and `nothing_to_add`. So send a
+sample's present size to learn how far it can grow.
+
+`if_short` says what a save or a preview does if the size asked for wouldn't be full:
+- `"allow"` leaves places empty, and is the default.
+- `"refuse"` gets 409 `would_be_short`.
+- `"trim"` lowers the size to `largest_full_size`, or gets 409 `would_be_short` if there's none.
+
+It applies to that request alone. A trimmed version shows the size that it was trimmed to, so a
+colleague repeats it without `if_short`. `cannot_shrink` comes before `would_be_short`, and that comes
+before `nothing_to_add`.
 
 ## How a sample is drawn
 1. Each upload or withdrawal makes a new **edition** of the corpus. A draw uses the latest, unless
@@ -135,6 +171,17 @@ how the store keeps rows.
   been withdrawn by then, and no others. A draw adds only those, each with its own checksum and journal.
 - A place is left empty only if each of those has a file that the sample already has, or a journal
   that's at the cap.
+- Given the queues, each place gets the article that step 4 says.
+
+**Proved of previews and `if_short`**
+- With `refuse` or `trim`, the version that's drawn has no empty place. `refuse` only refuses a size
+  that wouldn't be full. `trim` only refuses if no size would be, and takes off no more than it has to.
+- Of the sizes that a request may ask for, just those up to `largest_full_size` are full. `limited_by`
+  is the group of the first place that stays empty.
+- The size asked for is full at `cap_needed`. It's full at no lower cap, or at none if that's left out,
+  provided that no two articles of one edition have the same file. That's checked on every upload.
+- A preview's size, cap, edition, fingerprint, `drawn`, `gaps` and `added` are those of the draw that
+  saving would make from the same corpus and sample. The compiler checks that a preview saves nothing.
 
 **Proved of what a reader gets**
 - A list has just the picks of the version, portion and `since` that were asked for, in order. It's
@@ -146,8 +193,8 @@ how the store keeps rows.
 - A download sends only the file of the article that it names, and only if that article was available
   when it was looked up.
 
-Apart from the download's, the proofs of a draw and of a list are about the functions that work them
-out. That the routes pass them what was asked for, and send what they return, is only tested.
+Apart from the download's, the proofs of a draw, a preview and a list are about the functions that work
+them out. That the routes pass them what was asked for, and send what they return, is only tested.
 
 **Checked on every change, before it's saved**
 - A member's quota.
@@ -156,10 +203,13 @@ out. That the routes pass them what was asked for, and send what they return, is
   is within one of its share, and it leaves out shortages and overlapping groups.
 
 **Only tested**
-- The order of the picks and which portion each goes to (steps 3 to 5), and so that a sample can be
-  repeated. A separate Python program draws and splits each sample again, through random uploads,
+- The order of the queues and which portion each pick goes to (steps 3 and 5), and so that a sample can
+  be repeated. A separate Python program draws and splits each sample again, through random uploads,
   withdrawals, corrections, earlier editions and raised caps. It also checks a shortage's other
   counts, and repeats each sample as above.
+- A preview's groups, portions and `added_bytes`, and that its reply has the advice that was worked out.
+  The Python program checks those too, and finds the advice by trying each size and cap.
+- Which refusal a preview or a save gets, and that a save which is sent again shows its first version.
 - That enlarging on the same edition and cap gives the same sample as asking for the larger size at
   once.
 - Which refusal an upload gets, and that it leaves no file behind.
@@ -173,5 +223,6 @@ out. That the routes pass them what was asked for, and send what they return, is
   isn't a bound: with very uneven shares, one can be a little over 2 away.
 
 Descriptions and samples are kept in memory, and files on disk. On four cores, 500,000 articles took
-about 400 MB, and drawing the largest sample from them took under 2 seconds and 200 MB more.
+about 400 MB, and drawing the largest sample from them took under 2 seconds and 200 MB more. The
+largest preview took about twice as long as the draw.
 slow/largest_sample.sh makes a run like that.
