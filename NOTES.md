@@ -4,20 +4,22 @@
 None.
 
 ## Rules that must always hold
-1. An enlarged sample contains the smaller one, in the same order. What I cited never changes.
+1. An enlarged sample contains the smaller one, in the same order. What I cited never changes, so
+   a version is always cited under the title that the sample had when it was saved.
 2. The same file is never in my sample twice, or in two portions, and never moves to another portion.
 3. A withdrawn article stays in my sample as a named gap. Nothing takes its place, and its file is
    no longer given out.
 4. The same request on the same edition of the corpus draws the same files in the same order.
 5. Each group gets its share of the places, to within one, and no journal goes over the cap.
 6. A place is left empty only if no article could fill it, and I'm told why.
-7. Only curators change the corpus, and only I enlarge or split my sample.
+7. Only curators change the corpus, and only I enlarge or split my sample, or change its title.
 8. A withdrawn file comes back only when a curator's upload names the article that it corrects.
 9. No name in my query is silently ignored.
 10. A preview changes nothing. Saving the same request on its edition gives just what it showed,
     unless the sample has changed or an article has been withdrawn since.
 11. The size and the cap that a preview advises are full, and no larger size or lower cap is.
 12. With `refuse` or `trim`, I never get a version with an empty place.
+13. A title has no effect on which articles are drawn, or on their portions.
 
 ## Other rules
 - A researcher names groups by any mix of field, language, reuse terms and years, and gives each a
@@ -44,11 +46,17 @@ None.
 - A gap keeps its group's place and counts toward its journal's cap. If it's corrected, the new
   article isn't drawn into a sample that has the gap.
 - An enlargement at the same size fills empty places, and is refused if it can't fill any.
-- A member's draws, enlargements, splits and previews run one at a time. One that has waited two
-  minutes for its turn is refused with 429, and can be sent again.
+- A member's draws, enlargements, splits, changes of title and previews run one at a time. One that
+  has waited two minutes for its turn is refused with 429, and can be sent again.
+- The owner has decided that previews need no limit beyond taking their turn.
 - A draw, enlargement or split that's repeated with its `Idempotency-Key` shows the same version as
   the first reply did, but with the gaps and portions that it has now. That's so even if `if_short`
   would now trim it differently, or refuse it.
 - A preview ignores an `Idempotency-Key`, even one that's empty, or that another request has used.
 - An `if_short` of null gets 400, like any other value that isn't one of its three.
 - A split covers every version of the sample, and gaps are dealt into portions like other picks.
+- A change of title that's repeated with its `Idempotency-Key` shows the sample as it is now, with any
+  later title. A key lasts a day, as for any write, and after that the request is a new change.
+- A sample's title, and the earlier ones that its versions are cited under, count toward the member's
+  400 MB. A change of title that would go over that gets 409.
+- A bad title gets 400 even from another member or for an unknown sample, as a bad enlargement does.
