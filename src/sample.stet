@@ -51,6 +51,9 @@ pub spec fn Outcome.describes(self, picks: [Pick], recipe: Recipe, size: Int) ->
 
 pub data Version { extent: Extent, outcome: Outcome, saved_at: Moment }
 
+// A title that has been replaced. The versions that were saved under it are still cited by it.
+pub data FormerTitle { title: Text, last_version: Int }
+
 pub data Sample {
   owner: Text,
   title: Text,
@@ -58,6 +61,7 @@ pub data Sample {
   versions: List<Version> = [],
   picks: List<Pick> = [],
   split: Split? = none,
+  former_titles: List<FormerTitle> = [],  // oldest first
 }
 
 // Versions are numbered from 1.
@@ -67,6 +71,12 @@ pub fn Sample.version(self, number: Int) -> read Version? {
 
 pub fn Sample.latest(self) -> read Version {
   @versions.last() else panic("a saved sample has a version")
+}
+
+// The title that the sample had when this version was saved.
+pub fn Sample.title_of_version(self, number: Int) -> Str {
+  former = @former_titles.first_where(it => number <= it.last_version) else return @title
+  former.title
 }
 
 // The least size and cap that its next version may have, even if that's its first.
@@ -96,7 +106,9 @@ pub spec fn Version.is_sound(self, picks: [Pick], recipe: Recipe) -> Bool {
 
 // Returns whether everything that could have been cited of `earlier` is still the same.
 pub fn Sample.contains(self, earlier: Sample) -> Bool {
-  @title == earlier.title
+  (every number in 1..=earlier.versions.size {
+    @title_of_version(number) == earlier.title_of_version(number)
+  })
     and @recipe == earlier.recipe
     and @versions.starts_with(earlier.versions)
     and @picks.starts_with(earlier.picks)
@@ -142,6 +154,16 @@ pub fn Sample.add_version(edit self, draft: Draft, now: Moment) {
   prove if (old self).is_sound() {
     every group, shown in draft.outcome.groups { draw.in_group(old @picks, group) <= shown.places }
   }
+}
+
+// A title that no version was saved under isn't kept, so there's at most one for each version.
+pub fn Sample.retitle(edit self, title: Str) {
+  last_version = @versions.size
+  if @former_titles.all(it => it.last_version < last_version) {
+    @former_titles.push(FormerTitle { title: @title, last_version })
+  }
+
+  @title = title
 }
 
 // Returns false if it has already been split another way, since a file would then be in different

@@ -98,7 +98,7 @@ pub fn version_view(articles: Articles, id: Str, sample: Sample, number: Int) ->
   VersionView {
     sample: id,
     version: number,
-    citation: "{sample.title}. Sample {id}, version {number}, {version.saved_at}. {outcome.drawn.with_noun("article", "articles")}, fingerprint {outcome.fingerprint}.",
+    citation: "{sample.title_of_version(number)}. Sample {id}, version {number}, {version.saved_at}. {outcome.drawn.with_noun("article", "articles")}, fingerprint {outcome.fingerprint}.",
     size: extent.size,
     journal_cap: extent.journal_cap,
     edition: extent.edition,

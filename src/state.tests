@@ -144,6 +144,8 @@ test "only its owner changes a sample" {
   rule = "only its owner changes a sample"
   expect broken_by_editing("ann", sample => made_up.grow(edit sample, [made_up.pick(3)])) == ""
   expect broken_by_editing("bo", sample => made_up.grow(edit sample, [made_up.pick(3)])) == rule
+  expect broken_by_editing("ann", sample => sample.retitle("Other")) == ""
+  expect broken_by_editing("bo", sample => sample.retitle("Other")) == rule
   expect broken_by_editing("ann", sample => sample.owner = "bo") == rule
   expect broken_rule("bo", 0, state => state.samples.put("t", made_up.sample_of("ann", [
     made_up.pick(1),
@@ -184,6 +186,19 @@ fn is_within_quota(count: Int, sample: Sample) -> Bool {
   rule = broken_rule("bo", 0, state => for n in 0..count { state.samples.insert("{n}", sample) })
   expect rule == "" or rule.starts_with("You may keep")
   rule == ""
+}
+
+test "a title can be changed by a member who has 1,000 samples" {
+  var before = starting_state()
+  for n in 1..1_000 {
+    before.samples.insert("{n}", made_up.sample_of("ann", [made_up.pick(1)]))
+  }
+
+  broken = broken_from(before, "ann", 0, state => {
+    _ = state.samples.update("s", sample => sample.retitle("Other"))
+  })
+
+  expect broken == ""
 }
 
 test "a member's versions count toward their quota, even with no articles" {
@@ -230,6 +245,30 @@ test "a sample only grows" {
   expect broken_by_editing("ann", sample => sample.split = halves([1, 0])) == rule
   expect broken_by_editing("ann", sample => sample.split = none) == rule
   expect broken_rule("ann", 0, state => state.samples.remove("s")) == rule
+}
+
+test "a version keeps the title that it was saved under" {
+  var before = starting_state()
+  _ = before.samples.update("s", sample => {
+    sample.retitle("Second")
+    made_up.grow(edit sample, [made_up.pick(3)])
+  })
+
+  spoiled = each(0..5)
+  broken = broken_from(before, "ann", 0, state => {
+    _ = state.samples.update("s", sample => {
+      sample.retitle("Third")
+      match spoiled {
+        0 => {}
+        1 => sample.former_titles.clear()
+        2 => sample.former_titles[0].title = "Other"
+        3 => sample.former_titles[0].last_version = 2
+        else => sample.former_titles.truncate(1)
+      }
+    })
+  })
+
+  expect broken == if spoiled == 0 { "" } else { "a sample only grows" }
 }
 
 test "no file is in a sample twice" {
