@@ -35,6 +35,7 @@ test "a sample's id, which lets anyone read it, stays out of the log" {
     id = ask(ann, 1).text_at("sample")
     expect scene.enlarge(ann, id, 3).status() == 201
     expect scene.split_in_two(ann, id).status() == 200
+    expect scene.retitle(ann, id, "Other").status() == 200
     for (method, pattern) in served_routes() {
       path = pattern.replace(":id", id).replace(":number", "1")
       if not path.starts_with("/samples") { continue }

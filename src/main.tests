@@ -64,6 +64,7 @@ fn write_everything(keeper: TestClient, ann: TestClient, id: Str, round: Int) ->
     ask(keyed(ann, "ask"), 2),
     scene.enlarge(keyed(ann, "enlarge-{round}"), id, 6),
     scene.split_in_two(keyed(ann, "split-{round}"), id),
+    scene.retitle(keyed(ann, "title-{round}"), id, "é".repeat(1_000)),
   ]
 
   replies.map(reply => reply.status())
@@ -74,16 +75,16 @@ test "a write that has already been done doesn't save any article or sample agai
     (keeper, ann, _, _) = (admin(), sign_up("ann"), sign_up("bo"), sign_up("cy"))
     stock(keeper, 1, 3, "biology")
     id = ask(ann, 3).text_at("sample")
-    expect write_everything(keeper, ann, id, 1) == [204, 204, 201, 200, 201, 201, 200]
+    expect write_everything(keeper, ann, id, 1) == [204, 204, 201, 200, 201, 201, 200, 200]
 
     // Every article has these terms, and so does every recipe.
     writes = scenarios.count_writes_containing("cc-by")
-    expect write_everything(keeper, ann, id, 2) == [204, 204, 409, 200, 201, 409, 200]
+    expect write_everything(keeper, ann, id, 2) == [204, 204, 409, 200, 201, 409, 200, 200]
     expect writes > 0 and scenarios.count_writes_containing("cc-by") == writes
 
     // A new route that writes belongs in `write_everything`. Three are for sessions, and two are
     // previews.
-    expect scenarios.served_routes().count(((method, _)) => method != "GET") == 7 + 3 + 2
+    expect scenarios.served_routes().count(((method, _)) => method != "GET") == 8 + 3 + 2
   })
 }
 
@@ -92,7 +93,7 @@ test "whatever a researcher writes, little is stored for its idempotency key" {
     ann = sign_up("ann")
     _ = write_everything(admin(), ann, ask(ann, 3).text_at("sample"), 1)
     sizes = scenarios.stored_rows("kit_keys_used").map(row => row.value.size)
-    expect sizes.size == 3 and sizes.filter(size => size > 300) == []
+    expect sizes.size == 4 and sizes.filter(size => size > 300) == []
   })
 }
 
@@ -124,6 +125,7 @@ fn set_up_customer(name: Str) -> Customer {
 
   id = ask(owner, 3).text_at("sample")
   _ = scene.split_in_two(owner, id)
+  _ = scene.retitle(owner, id, "Study by {name}")
   enlargement = `{"size":6,"journal_cap":200,"edition":3}`
   _ = owner.post("/previews", scene.sample_request(3))
   _ = owner.post("/samples/{id}/previews", enlargement)

@@ -34,6 +34,7 @@ pub fn add_routes(edit router: http.Router<Text>) {
     group.with(long_recipes, inner => inner.write("POST /samples", create))
     group.write("POST /samples/:id/versions", enlarge)
     group.write("PUT /samples/:id/split", split_sample)
+    group.write("PUT /samples/:id/title", change_title)
     group.with(long_reads, reads => {
       reads.with(long_recipes, inner => inner.read("POST /previews", preview_new))
       reads.read("POST /samples/:id/previews", preview_enlargement)
@@ -211,7 +212,29 @@ fn split_sample(caller: SignedIn<Text>, request: Request, id: Str, new: NewSplit
   })
 }
 
-// What a change to a sample responds with. The store keeps that in memory for a day, in case the
+data NewTitle is Json { title: Line }
+
+// This takes a turn like any other change to a sample, since the whole of it is saved again.
+fn change_title(caller: SignedIn<Text>, request: Request, id: Str, new: NewTitle) -> Response {
+  in_turn(() => {
+    // A sample's view is too long to keep for an idempotency key, so it's made afterward.
+    saved = database.write(request, caller, (state, tx) => {
+      var sample = own_sample(state, tx.user_id, id)
+      if sample.title != new.title {
+        sample.retitle(new.title)
+        state.samples.put(id, sample)
+      }
+
+      http.empty(200)
+    })
+
+    view = database.state().samples.read(id, sample => sample_view(id, sample))
+      else panic("samples are never removed")
+    with_body(saved, view)
+  })
+}
+
+// What a draw or a split responds with. The store keeps that in memory for a day, in case the
 // request is repeated, and a version's whole view can take a megabyte.
 data Receipt is Json { sample: Text, version: Int }
 
@@ -235,6 +258,10 @@ fn show_saved(saved: Response) -> Response {
     version_view(state.articles, receipt.sample, sample, receipt.version)
   }) else panic("samples are never removed")
 
+  with_body(saved, view)
+}
+
+fn with_body<T: Json>(saved: Response, view: T) -> Response {
   shown = http.json_of(saved.status, view)
   if saved.is_repeat { shown.as_repeat() } else { shown }
 }

@@ -106,6 +106,10 @@ pub fn split_in_two(researcher: TestClient, id: Str, second_name: Str = "main") 
   researcher.put("/samples/{id}/split", json.object().put("portions", portions).finish())
 }
 
+pub fn retitle(researcher: TestClient, id: Str, title: Str) -> Reply {
+  researcher.put("/samples/{id}/title", json.object().put("title", title).finish())
+}
+
 // Uploads "paper 1" to "paper 4", has Ann draw and split them all, and withdraws article 2, which
 // makes edition 5. Returns her first version.
 pub fn four_papers_with_a_gap(curator: TestClient, ann: TestClient) -> Reply {

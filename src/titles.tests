@@ -1,0 +1,156 @@
+// Tests of changing a sample's title.
+import server/scenarios { Reply, TestClient, anonymous, power_loss, start }
+import ./scene { admin, enlarge, path_of, retitle, sign_up, with_server }
+
+with scenarios
+
+// Uploads "paper 1" to "paper 6", all in one journal.
+fn with_six_papers(steps: fn()) {
+  with_server(() => {
+    keeper = admin()
+    for n in 1..=6 { expect scene.upload(keeper, "paper {n}").int_at("id") == n }
+    steps()
+  })
+}
+
+fn draw_test_3(researcher: TestClient) -> Reply {
+  researcher.post(
+    "/samples",
+    `{"title":"test 3","seed":"1","size":2,"journal_cap":9,"groups":[{"name":"all","share":1}]}`,
+  )
+}
+
+fn articles_in(version: Reply) -> List<Int> {
+  listed = anonymous().get("{path_of(version)}/manifest")
+  List.filled_by(listed.int_at("entries.size"), at => listed.int_at("entries.{at}.article.id"))
+}
+
+fn shown(id: Str) -> Reply { anonymous().get("/samples/{id}") }
+
+test "a new title is shown at once, and the next version is cited under it" {
+  with_six_papers(() => {
+    (ann, bob) = (sign_up("ann"), sign_up("bob"))
+    (first, bobs) = (draw_test_3(ann), draw_test_3(bob).text_at("sample"))
+    id = first.text_at("sample")
+    before = shown(id)
+    expect articles_in(first) == [6, 3]
+
+    changed = retitle(ann, id, "Hedging in abstracts")
+    expect changed.status() == 200 and changed.int_at("versions.size") == 1
+    expect changed.body == before.body.replace("test 3", "Hedging in abstracts")
+    expect changed.text_at("versions.0.fingerprint").starts_with("a73e4c26")
+    expect shown(id).body == changed.body and shown(bobs).text_at("title") == "test 3"
+    expect ann.get("/samples").text_at("samples.0.title") == "Hedging in abstracts"
+
+    second = enlarge(ann, id, 4)
+    expect second.int_at("version") == 2 and articles_in(second) == [6, 3, 2, 1]
+    expect second.text_at("fingerprint").starts_with("868b1390")
+    expect second.text_at("citation").starts_with("Hedging in abstracts. Sample ")
+    expect enlarge(bob, bobs, 4).text_at("fingerprint") == second.text_at("fingerprint")
+  })
+}
+
+test "what was cited stays word for word, through later titles and a restart" {
+  with_six_papers(() => {
+    ann = sign_up("ann")
+    keyed = ann.with_header("idempotency-key", "k")
+    first = draw_test_3(keyed)
+    id = first.text_at("sample")
+    second = enlarge(ann, id, 3)
+    for title in ["Unused", "Hedging"] { expect retitle(ann, id, title).status() == 200 }
+    third = enlarge(ann, id, 4)
+    expect retitle(ann, id, "test 3").status() == 200
+    fourth = enlarge(ann, id, 5)
+    expect retitle(ann, id, "Last").status() == 200
+    power_loss()
+    start([])
+
+    versions = [first, second, third, fourth]
+    expect versions.map(it => "{it.text_at("citation").cut('.').0}")
+      == ["test 3", "test 3", "Hedging", "test 3"]
+    for version in versions {
+      expect anonymous().get(path_of(version)).body == version.body
+    }
+
+    expect draw_test_3(keyed).body == first.body
+    expect scene.split_in_two(ann, id).text_at("citation") == fourth.text_at("citation")
+  })
+}
+
+test "only its owner changes a title, to a good one, and a refusal changes nothing" {
+  with_six_papers(() => {
+    (ann, bob, _) = (sign_up("ann"), sign_up("bob"), sign_up("cy"))
+    expect admin().put("/curators/cy", "").status() == 204
+    id = draw_test_3(ann).text_at("sample")
+    before = retitle(ann, id, "Hedging in abstracts")
+
+    for title in ["X", "Hedging in abstracts"] {
+      expect retitle(anonymous(), id, title).status() == 401
+      for other in [bob, scene.log_in("cy"), admin()] {
+        expect retitle(other, id, title).status() == 403
+      }
+    }
+
+    expect retitle(ann, "other", "X").status() == 404
+    for title in ["", "  ", "a\nb", "x".repeat(1_001)] {
+      expect retitle(ann, id, title).status() == 400
+    }
+
+    for body in [`{"title":null}`, `{}`, `{"title":"X","seed":"2"}`, `{"title":1}`, ""] {
+      expect ann.put("/samples/{id}/title", body).status() == 400
+    }
+
+    expect shown(id).body == before.body and before.text_at("title") == "Hedging in abstracts"
+  })
+}
+
+test "a title may be the same as before, or as long as a new sample's, and is shown exactly" {
+  with_six_papers(() => {
+    ann = sign_up("ann")
+    id = draw_test_3(ann).text_at("sample")
+    _ = enlarge(ann, id, 4)
+    for title in ["Hedging in abstracts", "Hedging in abstracts", "é".repeat(1_000), ` "A" `] {
+      changed = retitle(ann, id, title)
+      expect changed.status() == 200 and changed.body == shown(id).body
+      expect changed.text_at("title") == title and changed.int_at("versions.size") == 2
+    }
+  })
+}
+
+test "a change of title that's sent again doesn't undo a later one" {
+  with_six_papers(() => {
+    ann = sign_up("ann")
+    keyed = ann.with_header("idempotency-key", "k")
+    id = draw_test_3(ann).text_at("sample")
+    _ = enlarge(ann, id, 4)
+    title = each("One", "test 3")  // The key has to be kept even if nothing else is saved.
+    expect retitle(keyed, id, title).text_at("title") == title
+    expect retitle(ann, id, "Two").status() == 200
+
+    for _ in 0..2 {
+      again = retitle(keyed, id, title)
+      expect again.status() == 200 and again.header("x-already-done") == "1"
+      expect again.text_at("title") == "Two" and again.body == shown(id).body
+      power_loss()
+      start([])
+    }
+
+    expect retitle(keyed, id, "Three").text_at("error") == "key_reused"
+    third = enlarge(ann, id, 5)
+    expect third.int_at("version") == 3 and third.text_at("fingerprint").starts_with("41bda846")
+    expect third.text_at("citation").starts_with("Two. Sample ")
+  })
+}
+
+test "a sample with 100 versions can be given the title that another has" {
+  with_six_papers(() => {
+    bob = sign_up("bob")
+    (id, other) = (draw_test_3(bob).text_at("sample"), draw_test_3(bob).text_at("sample"))
+    expect retitle(bob, other, "Two").status() == 200
+    for size in 3..=101 { expect enlarge(bob, id, size).status() == 201 }
+
+    changed = retitle(bob, id, "Two")
+    expect changed.status() == 200 and changed.int_at("versions.size") == 100
+    expect bob.get("/samples/{id}/versions/100").text_at("citation").starts_with("test 3. Sample ")
+  })
+}
