@@ -218,6 +218,17 @@ test "however a member's samples are shaped, they can't take over 400 MB" {
   expect count <= 1_000 and not is_within_quota(count, sample)
 }
 
+test "the titles that versions are cited under count toward a member's quota" {
+  set_time_limit(120s)
+  var sample = empty_sample(groups: 1, versions: 1, labels: 0)
+  for more in 1..100 {
+    sample.retitle("📖".repeat(998) + more.zero_pad(2))
+    made_up.grow(edit sample, [made_up.pick(more)])
+  }
+
+  expect is_within_quota(900, sample) and not is_within_quota(1_000, sample)
+}
+
 test "a member has room for all their articles, and 5 versions of 200 groups in each other sample" {
   set_time_limit(120s)
   picks = List.filled_by(100_000, id => Pick { ..made_up.pick(id), sha256: "{id}".pad_start(64) })

@@ -1,4 +1,5 @@
 // Tests of changing a sample's title.
+import tasks
 import server/scenarios { Reply, TestClient, anonymous, power_loss, start }
 import ./scene { admin, enlarge, path_of, retitle, sign_up, with_server }
 
@@ -152,5 +153,45 @@ test "a sample with 100 versions can be given the title that another has" {
     changed = retitle(bob, id, "Two")
     expect changed.status() == 200 and changed.int_at("versions.size") == 100
     expect bob.get("/samples/{id}/versions/100").text_at("citation").starts_with("test 3. Sample ")
+  })
+}
+
+test "titles, an enlargement and a split at the same time lose nothing, and change no citation" {
+  with_six_papers(() => {
+    (ann, bob) = (sign_up("ann"), sign_up("bob"))
+    first = draw_test_3(ann)
+    id = first.text_at("sample")
+    replies = simulate(only: [], () => tasks.map_index(5, n => match n {
+      0 => retitle(ann, id, "One")
+      1 => enlarge(ann, id, 4)
+      2 => retitle(ann, id, "Two")
+      3 => scene.split_in_two(ann, id)
+      else => retitle(bob, id, "Bob's")
+    }))
+
+    expect replies.map(it => it.status()) == [200, 201, 200, 200, 403]
+    expect replies[0].text_at("title") == "One" and replies[2].text_at("title") == "Two"
+    expect shown(id).text_at("title") is "One" | "Two"
+    for version in [first, replies[1]] {
+      now = anonymous().get(path_of(version))
+      expect now.text_at("citation") == version.text_at("citation") and now.contains("pilot")
+    }
+  })
+}
+
+test "whatever fails, a title that was acknowledged is kept, and a retry doesn't undo a later one" {
+  set_time_limit(120s)
+  with_server(() => {
+    ann = sign_up("ann")
+    keyed = ann.with_header("idempotency-key", "k")
+    first = draw_test_3(ann)
+    id = first.text_at("sample")
+    tried = simulate(() => retitle(keyed, id, "One"))
+    is_saved = shown(id).text_at("title") == "One"
+    if tried.end is :status(200) { expect is_saved }
+
+    expect retitle(ann, id, "Two").status() == 200
+    expect retitle(keyed, id, "One").text_at("title") == if is_saved { "Two" } else { "One" }
+    expect anonymous().get(path_of(first)).body == first.body
   })
 }

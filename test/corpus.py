@@ -71,8 +71,10 @@ def check_largest_sample(client, articles):
         listed = client.send("GET", f"{path}/versions/2/checksums?portion={name}").decode().splitlines()
         assert listed == [line for line, portion in zip(lines, dealt) if portion == name]
 
+    cited, title = client.send("GET", f"{path}/versions/2"), "\N{OPEN BOOK}" * 1000
+    assert client.timed("PUT", f"{path}/title", dict(title=title))["title"] == title
     check_advice(client, asked, redraw.first_empty_place(groups, shown))
-    client.timed("GET", f"{path}/versions/2")
+    assert client.timed("GET", f"{path}/versions/2") == cited
     client.timed("GET", f"{path}/versions/2/manifest?limit=1000")
     return f"{path}/versions/2/checksums"
 

@@ -39,6 +39,7 @@ CASES = {
     "an enlargement at the same size",
     "an enlargement with nothing to add",
     "a split sample of several versions",
+    "a sample cited under several titles",
     "excluded",
     "withdrawn",
     "same_file",
@@ -61,6 +62,7 @@ class Version:
     extent: dict
     picks: list
     groups: list
+    citation: str = None  # once it's saved
 
 
 @dataclasses.dataclass
@@ -69,6 +71,7 @@ class Sample:
     recipe: dict
     versions: list
     portion_of: dict = None  # by the file's checksum, once it's split
+    title: str = "T"
 
 
 class History:
@@ -150,6 +153,7 @@ class History:
         first = self.drawn(recipe, [], {"edition": self.edition, **asked})
         self.samples.append(Sample(f"/samples/{reply['sample']}", recipe, [first]))
         self.check_version(reply, first)
+        self.cite(self.samples[-1], reply)
 
     def enlarge(self):
         if not self.samples:
@@ -170,6 +174,7 @@ class History:
         assert status == 201, reply
         sample.versions.append(version)
         self.check_version(reply, version)
+        self.cite(sample, reply)
         self.note("an enlargement at the same size", is_same_size)
         self.note("an enlargement with a raised cap", has_added and "journal_cap" in asked)
         is_earlier = version.extent["edition"] < last.extent["edition"]
@@ -182,6 +187,21 @@ class History:
         self.client.send("PUT", f"{sample.path}/split", dict(portions=PORTIONS))
         sample.portion_of = sample.portion_of or {}
         self.check_lists(sample, len(sample.versions))
+
+    def retitle(self, step):
+        """Takes nothing from `rng`, so that a seed's history is the same with or without titles."""
+        if not self.samples:
+            return
+        sample, title = self.samples[step % len(self.samples)], f"Title {step % 4}"
+        before = self.client.send("GET", sample.path)
+        assert before["title"] == sample.title
+        assert self.client.send("PUT", f"{sample.path}/title", dict(title=title)) == dict(before, title=title)
+        sample.title = title
+
+    def cite(self, sample, reply):
+        assert reply["citation"].startswith(f"{sample.title}. Sample ")
+        sample.versions[-1].citation = reply["citation"]
+        self.note("a sample cited under several titles", len({it.citation.split(".")[0] for it in sample.versions}) > 2)
 
     def foresee(self, asked, sample):
         """Returns a request's advice, and the version that each `if_short` makes, or None if it's refused."""
@@ -325,12 +345,16 @@ class History:
 
     def run(self):
         steps = [self.upload, self.withdraw, self.create, self.enlarge, self.split]
-        for step in self.rng.choices(steps, weights=[36, 8, 2, 12, 1], k=STEPS):
+        for done, step in enumerate(self.rng.choices(steps, weights=[36, 8, 2, 12, 1], k=STEPS)):
             step()
+            if done % 5 == 0:
+                self.retitle(done // 5)
 
         for sample in self.samples:
             for number, version in enumerate(sample.versions, 1):
-                self.check_version(self.client.send("GET", f"{sample.path}/versions/{number}"), version)
+                shown = self.client.send("GET", f"{sample.path}/versions/{number}")
+                assert shown["citation"] == version.citation
+                self.check_version(shown, version)
                 self.check_lists(sample, number)
             self.check_repeat(sample)
             self.check_balanced_saves(sample.recipe)
