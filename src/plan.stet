@@ -57,6 +57,20 @@ pub fn Plan.new(
   Plan { pools, draft }
 }
 
+pub proof fn titles_have_no_effect_on_a_draw(
+  articles: Articles,
+  sample: Sample,
+  retitled: Sample,
+  asked: Extent,
+  if_short: IfShort,
+) {
+  require retitled
+    == Sample { ..sample, title: retitled.title, former_titles: retitled.former_titles }
+  claim if Plan(articles, sample, asked, if_short) returns plan {
+    Plan(articles, retitled, asked, if_short) returns same and same.draft.picks == plan.draft.picks
+  }
+}
+
 fn size_to_draw(sample: Sample, pools: [Pool], asked: Extent, if_short: IfShort) -> SampleSize? {
   if if_short is :allow { return asked.size }
   full = try advice.largest_full_size_within(sample, pools, asked)

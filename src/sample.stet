@@ -93,6 +93,7 @@ pub spec fn Sample.is_sound(self) -> Bool {
     and (every at in 1..@versions.size {
       @versions[at - 1].outcome.drawn <= @versions[at].outcome.drawn
     })
+    and (every former in @former_titles { former.last_version <= @versions.size })
     and if @split is some(split) { split.covers(@picks.size) } else { true }
 }
 
@@ -127,6 +128,8 @@ pub fn Sample.add_version(edit self, draft: Draft, now: Moment) {
   claim @versions
     == old @versions + [Version { extent: draft.extent, outcome: draft.outcome, saved_at: now }]
   claim if (old self).is_sound() { @is_sound() }
+  claim @title == old @title
+  claim if (old self).is_sound() { @title_of_version(@versions.size) == @title }
 
   proof {
     if @versions.last() is some(last) {
@@ -158,6 +161,10 @@ pub fn Sample.add_version(edit self, draft: Draft, now: Moment) {
 
 // A title that no version was saved under isn't kept, so there's at most one for each version.
 pub fn Sample.retitle(edit self, title: Str) {
+  claim identical(self, Sample { ..old self, title, former_titles: @former_titles })
+  claim @contains(old self)
+  claim if (old self).is_sound() { @is_sound() }
+
   last_version = @versions.size
   if @former_titles.all(it => it.last_version < last_version) {
     @former_titles.push(FormerTitle { title: @title, last_version })

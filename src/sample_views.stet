@@ -3,7 +3,7 @@ import error
 import json { Json }
 import ./manifest
 import ./recipe { Recipe }
-import ./sample { GroupOutcome, Outcome, Sample }
+import ./sample { GroupOutcome, Outcome, Sample, Version }
 import ./shortage { Shortage }
 import ./split { Split }
 import ./state { Articles }
@@ -82,6 +82,7 @@ pub fn version_view(articles: Articles, id: Str, sample: Sample, number: Int) ->
     saved = sample.versions[number - 1]
     result.drawn == saved.outcome.drawn
       and result.fingerprint == saved.outcome.fingerprint
+      and result.citation == citation(id, sample, number)
       and result.gaps == sample.picks[..result.drawn].count(pick => manifest.is_gap(articles, pick))
   }
 
@@ -98,7 +99,7 @@ pub fn version_view(articles: Articles, id: Str, sample: Sample, number: Int) ->
   VersionView {
     sample: id,
     version: number,
-    citation: "{sample.title_of_version(number)}. Sample {id}, version {number}, {version.saved_at}. {outcome.drawn.with_noun("article", "articles")}, fingerprint {outcome.fingerprint}.",
+    citation: citation(id, sample, number),
     size: extent.size,
     journal_cap: extent.journal_cap,
     edition: extent.edition,
@@ -108,6 +109,20 @@ pub fn version_view(articles: Articles, id: Str, sample: Sample, number: Int) ->
     groups: group_views(articles, sample.recipe, outcome),
     portions: if sample.split is some(split) { portion_views(split, outcome.drawn) } else { none },
   }
+}
+
+fn citation(id: Str, sample: Sample, number: Int) -> Text {
+  require 1 <= number <= sample.versions.size
+  claim result.starts_with(sample.title_of_version(number))
+
+  Version { outcome, saved_at, .. } = sample.versions[number - 1]
+  "{sample.title_of_version(number)}. Sample {id}, version {number}, {saved_at}. {outcome.drawn.with_noun("article", "articles")}, fingerprint {outcome.fingerprint}."
+}
+
+// `State.rules` has every change to a sample meet the first requirement.
+pub proof fn a_citation_never_changes(id: Str, earlier: Sample, later: Sample, number: Int) {
+  require later.contains(earlier), 1 <= number <= earlier.versions.size
+  claim citation(id, later, number) == citation(id, earlier, number)
 }
 
 pub fn group_views(articles: Articles, recipe: Recipe, outcome: Outcome) -> List<GroupView> {
