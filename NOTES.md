@@ -57,6 +57,6 @@ None.
 - A split covers every version of the sample, and gaps are dealt into portions like other picks.
 - A change of title that's repeated with its `Idempotency-Key` shows the sample as it is now, with any
   later title. A key lasts a day, as for any write, and after that the request is a new change.
-- A sample's title, and the earlier ones that its versions are cited under, count toward the member's
-  400 MB. A change of title that would go over that gets 409.
+- No quota stops a change of title. A new title counts toward the member's 400 MB only once it's saved
+  with a version, so their present titles can take about 4 MB more.
 - A bad title gets 400 even from another member or for an unknown sample, as a bad enlargement does.

@@ -22,7 +22,7 @@ fn with_sample<T: Owned>(state: State, id: Str, show: fn(Sample) -> T fails erro
 }
 
 fn show_sample(_: Anyone, request: Request, id: Str) -> SampleView {
-  database.read(request, state => with_sample(state, id, sample => sample_view(id, sample)))
+  database.read(request, state => with_sample(state, id, sample => sample_view(state, id, sample)))
 }
 
 fn show_version(_: Anyone, request: Request, id: Str, number: Int) -> VersionView {

@@ -57,17 +57,18 @@ pub fn Plan.new(
   Plan { pools, draft }
 }
 
-pub proof fn titles_have_no_effect_on_a_draw(
+// So no title, whether it's the sample's or a version's, has any effect on a draw.
+pub proof fn a_draw_depends_only_on_recipe_picks_and_extent(
   articles: Articles,
   sample: Sample,
-  retitled: Sample,
+  other: Sample,
   asked: Extent,
   if_short: IfShort,
 ) {
-  require retitled
-    == Sample { ..sample, title: retitled.title, former_titles: retitled.former_titles }
+  require other.recipe == sample.recipe and other.picks == sample.picks
+  require other.versions.last()?.extent == sample.versions.last()?.extent
   claim if Plan(articles, sample, asked, if_short) returns plan {
-    Plan(articles, retitled, asked, if_short) returns same and same.draft.picks == plan.draft.picks
+    Plan(articles, other, asked, if_short) returns same and same.draft.picks == plan.draft.picks
   }
 }
 

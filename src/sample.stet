@@ -49,19 +49,16 @@ pub spec fn Outcome.describes(self, picks: [Pick], recipe: Recipe, size: Int) ->
     }
 }
 
-pub data Version { extent: Extent, outcome: Outcome, saved_at: Moment }
-
-// A title that has been replaced. The versions that were saved under it are still cited by it.
-pub data FormerTitle { title: Text, last_version: Int }
+// `title` is what the sample's title had been changed to by then, if it had been.
+pub data Version { extent: Extent, outcome: Outcome, saved_at: Moment, title: Text? = none }
 
 pub data Sample {
   owner: Text,
-  title: Text,
+  title: Text,  // The one that it began with. `State.titles` has any later one.
   recipe: Recipe,
   versions: List<Version> = [],
   picks: List<Pick> = [],
   split: Split? = none,
-  former_titles: List<FormerTitle> = [],  // oldest first
 }
 
 // Versions are numbered from 1.
@@ -71,12 +68,6 @@ pub fn Sample.version(self, number: Int) -> read Version? {
 
 pub fn Sample.latest(self) -> read Version {
   @versions.last() else panic("a saved sample has a version")
-}
-
-// The title that the sample had when this version was saved.
-pub fn Sample.title_of_version(self, number: Int) -> Str {
-  former = @former_titles.first_where(it => number <= it.last_version) else return @title
-  former.title
 }
 
 // The least size and cap that its next version may have, even if that's its first.
@@ -93,7 +84,6 @@ pub spec fn Sample.is_sound(self) -> Bool {
     and (every at in 1..@versions.size {
       @versions[at - 1].outcome.drawn <= @versions[at].outcome.drawn
     })
-    and (every former in @former_titles { former.last_version <= @versions.size })
     and if @split is some(split) { split.covers(@picks.size) } else { true }
 }
 
@@ -107,9 +97,7 @@ pub spec fn Version.is_sound(self, picks: [Pick], recipe: Recipe) -> Bool {
 
 // Returns whether everything that could have been cited of `earlier` is still the same.
 pub fn Sample.contains(self, earlier: Sample) -> Bool {
-  (every number in 1..=earlier.versions.size {
-    @title_of_version(number) == earlier.title_of_version(number)
-  })
+  @title == earlier.title
     and @recipe == earlier.recipe
     and @versions.starts_with(earlier.versions)
     and @picks.starts_with(earlier.picks)
@@ -121,15 +109,14 @@ fn Sample.keeps_split_of(self, earlier: Sample) -> Bool {
   @split is some(now) and now.portions == was.portions and now.dealt.starts_with(was.dealt)
 }
 
-pub fn Sample.add_version(edit self, draft: Draft, now: Moment) {
+pub fn Sample.add_version(edit self, draft: Draft, now: Moment, title: Text?) {
   require draft.follows(self)
   require @versions.is_empty() or draft.extent.is_at_least(@latest().extent)
   claim @picks == draft.picks and @contains(old self) and @owner == old @owner
   claim @versions
-    == old @versions + [Version { extent: draft.extent, outcome: draft.outcome, saved_at: now }]
+    == old @versions
+      + [Version { extent: draft.extent, outcome: draft.outcome, saved_at: now, title }]
   claim if (old self).is_sound() { @is_sound() }
-  claim @title == old @title
-  claim if (old self).is_sound() { @title_of_version(@versions.size) == @title }
 
   proof {
     if @versions.last() is some(last) {
@@ -142,7 +129,7 @@ pub fn Sample.add_version(edit self, draft: Draft, now: Moment) {
   }
 
   @picks.extend(draft.picks[draft.kept..])
-  @versions.push(Version { extent: draft.extent, outcome: draft.outcome, saved_at: now })
+  @versions.push(Version { extent: draft.extent, outcome: draft.outcome, saved_at: now, title })
   if edit @split is some(split) { split.deal(@picks) }
 
   // The earlier versions still have the same picks.
@@ -157,20 +144,6 @@ pub fn Sample.add_version(edit self, draft: Draft, now: Moment) {
   prove if (old self).is_sound() {
     every group, shown in draft.outcome.groups { draw.in_group(old @picks, group) <= shown.places }
   }
-}
-
-// A title that no version was saved under isn't kept, so there's at most one for each version.
-pub fn Sample.retitle(edit self, title: Str) {
-  claim identical(self, Sample { ..old self, title, former_titles: @former_titles })
-  claim @contains(old self)
-  claim if (old self).is_sound() { @is_sound() }
-
-  last_version = @versions.size
-  if @former_titles.all(it => it.last_version < last_version) {
-    @former_titles.push(FormerTitle { title: @title, last_version })
-  }
-
-  @title = title
 }
 
 // Returns false if it has already been split another way, since a file would then be in different

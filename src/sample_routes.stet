@@ -47,7 +47,7 @@ data SamplePage is Json { samples: List<SampleView>, next: Text? }
 fn list_own(caller: SignedIn<Text>, request: Request, paging: Paging) -> SamplePage {
   database.read(request, state => {
     own = state.samples.all_with_key(it => it.owner, caller.id)
-    page = own.page(paging.from, paging.limit, (id, sample) => sample_view(id, sample))
+    page = own.page(paging.from, paging.limit, (id, sample) => sample_view(state, id, sample))
     SamplePage { samples: page.items, next: page.next }
   })
 }
@@ -117,7 +117,7 @@ fn create(caller: SignedIn<Text>, request: Request, new: NewSample) -> Response 
 
     database.write(request, caller, (state, tx) => {
       var sample = blank.owned_by(tx.user_id)
-      sample.add_version(drafted.draft(), tx.now)
+      sample.add_version(drafted.draft(), tx.now, title: none)
       id = tx.new_id()
       state.samples.insert(id, sample)
       http.json_of(201, Receipt { sample: id, version: 1 })
@@ -161,7 +161,7 @@ fn enlarge(caller: SignedIn<Text>, request: Request, id: Str, asked: Enlargement
       var sample = own_sample(state, tx.user_id, id)
       draft = drafted.draft()
       check_follows(sample, draft)
-      sample.add_version(draft, tx.now)
+      sample.add_version(draft, tx.now, state.titles.get(id))
       state.samples.put(id, sample)
       http.json_of(201, Receipt { sample: id, version: draft.number })
     })
@@ -214,21 +214,18 @@ fn split_sample(caller: SignedIn<Text>, request: Request, id: Str, new: NewSplit
 
 data NewTitle is Json { title: Line }
 
-// This takes a turn like any other change to a sample, since the whole of it is saved again.
+// This takes a turn, since a large sample is slow to read.
 fn change_title(caller: SignedIn<Text>, request: Request, id: Str, new: NewTitle) -> Response {
   in_turn(() => {
     // A sample's view is too long to keep for an idempotency key, so it's made afterward.
     saved = database.write(request, caller, (state, tx) => {
-      var sample = own_sample(state, tx.user_id, id)
-      if sample.title != new.title {
-        sample.retitle(new.title)
-        state.samples.put(id, sample)
-      }
-
+      _ = own_sample(state, tx.user_id, id)
+      state.titles.put(id, new.title)
       http.empty(200)
     })
 
-    view = database.state().samples.read(id, sample => sample_view(id, sample))
+    state = database.state()
+    view = state.samples.read(id, sample => sample_view(state, id, sample))
       else panic("samples are never removed")
     with_body(saved, view)
   })

@@ -6,7 +6,7 @@ import ./recipe { Recipe }
 import ./sample { GroupOutcome, Outcome, Sample, Version }
 import ./shortage { Shortage }
 import ./split { Split }
-import ./state { Articles }
+import ./state { Articles, State }
 
 pub data VersionSummary { version: Int, size: Int, drawn: Int, fingerprint: Text }
 
@@ -17,14 +17,14 @@ pub data SampleView is Json {
   versions: List<VersionSummary>,
 }
 
-pub fn sample_view(id: Str, sample: Sample) -> SampleView {
+pub fn sample_view(state: State, id: Str, sample: Sample) -> SampleView {
   versions = List.filled_by(sample.versions.size, at => {
     version = sample.versions[at]
     Outcome { drawn, fingerprint, .. } = version.outcome
     VersionSummary { version: at + 1, size: version.extent.size, drawn, fingerprint }
   })
 
-  SampleView { id, title: sample.title, recipe: sample.recipe, versions }
+  SampleView { id, title: state.titles.get(id) else sample.title, recipe: sample.recipe, versions }
 }
 
 pub data JournalView { journal: Text, passed_over: Int }
@@ -113,10 +113,10 @@ pub fn version_view(articles: Articles, id: Str, sample: Sample, number: Int) ->
 
 fn citation(id: Str, sample: Sample, number: Int) -> Text {
   require 1 <= number <= sample.versions.size
-  claim result.starts_with(sample.title_of_version(number))
+  claim result.starts_with(sample.versions[number - 1].title else sample.title)
 
-  Version { outcome, saved_at, .. } = sample.versions[number - 1]
-  "{sample.title_of_version(number)}. Sample {id}, version {number}, {saved_at}. {outcome.drawn.with_noun("article", "articles")}, fingerprint {outcome.fingerprint}."
+  Version { outcome, saved_at, title, .. } = sample.versions[number - 1]
+  "{title else sample.title}. Sample {id}, version {number}, {saved_at}. {outcome.drawn.with_noun("article", "articles")}, fingerprint {outcome.fingerprint}."
 }
 
 // `State.rules` has every change to a sample meet the first requirement.

@@ -60,6 +60,10 @@ pub type State {
   pub articles: Articles = store.Table(),
   pub journal_ids: store.Table<Text, Int> = store.Table(),  // by the name's `label_key`
   pub samples: store.Table<Text, Sample, store.InMemory, SampleIndexes> = store.Table(),
+
+  // The title of each sample that has been given a new one, by the sample's id. It may change any
+  // number of times, so it's kept out of the sample's row, which can take megabytes to save again.
+  pub titles: store.Table<Text, Text> = store.Table(),
 }
 
 pub State is store.Tables
@@ -80,7 +84,7 @@ pub State is saved_state.Stored {
 
   fn rules(before: State, after: State, edit tx: Tx) {
     // A new table won't compile until it's listed here.
-    State { edition, articles, journal_ids, samples } = after
+    State { edition, articles, journal_ids, samples, titles } = after
 
     corpus_is_unchanged = edition == before.edition
       and articles.all_changes(before.articles, (_, _, _) => false)
@@ -140,6 +144,9 @@ pub State is saved_state.Stored {
 
     by_owner = samples.all_old_rows(before.samples, sample => sample.owner == tx.user_id)
       and samples.all_new_values(before.samples, sample => sample.owner, id => id == tx.user_id)
+      and titles.all_changes(before.titles, (id, _, _) => {
+        samples.get(id) is some(sample) and sample.owner == tx.user_id
+      })
 
     kept_by_owner = tx.keeps_rule("only its owner changes a sample", by_owner)
     proved require kept_by_owner

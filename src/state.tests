@@ -144,8 +144,9 @@ test "only its owner changes a sample" {
   rule = "only its owner changes a sample"
   expect broken_by_editing("ann", sample => made_up.grow(edit sample, [made_up.pick(3)])) == ""
   expect broken_by_editing("bo", sample => made_up.grow(edit sample, [made_up.pick(3)])) == rule
-  expect broken_by_editing("ann", sample => sample.retitle("Other")) == ""
-  expect broken_by_editing("bo", sample => sample.retitle("Other")) == rule
+  expect broken_rule("ann", 0, state => state.titles.put("s", "Other")) == ""
+  expect broken_rule("bo", each(0..=2), state => state.titles.put("s", "Other")) == rule
+  expect broken_rule("ann", 0, state => state.titles.put("t", "Other")) == rule
   expect broken_by_editing("ann", sample => sample.owner = "bo") == rule
   expect broken_rule("bo", 0, state => state.samples.put("t", made_up.sample_of("ann", [
     made_up.pick(1),
@@ -176,7 +177,7 @@ fn empty_sample(groups: Size, versions: Size, labels: Size) -> Sample {
   var sample = Sample { owner: "bo", title: "Hedging", recipe: Recipe("seed", only, asked) }
   for more in 0..versions {
     extent = Extent { size: groups + more, journal_cap: 1, edition: 0 }
-    sample.add_version(Plan(State {}.articles, sample, extent).draft, Moment.epoch())
+    sample.add_version(Plan(State {}.articles, sample, extent).draft, Moment.epoch(), title: none)
   }
 
   sample
@@ -194,11 +195,7 @@ test "a title can be changed by a member who has 1,000 samples" {
     before.samples.insert("{n}", made_up.sample_of("ann", [made_up.pick(1)]))
   }
 
-  broken = broken_from(before, "ann", 0, state => {
-    _ = state.samples.update("s", sample => sample.retitle("Other"))
-  })
-
-  expect broken == ""
+  expect broken_from(before, "ann", 0, state => state.titles.put("s", "Other")) == ""
 }
 
 test "a member's versions count toward their quota, even with no articles" {
@@ -222,8 +219,8 @@ test "the titles that versions are cited under count toward a member's quota" {
   set_time_limit(120s)
   var sample = empty_sample(groups: 1, versions: 1, labels: 0)
   for more in 1..100 {
-    sample.retitle("📖".repeat(998) + more.zero_pad(2))
     made_up.grow(edit sample, [made_up.pick(more)])
+    sample.versions[more].title = "📖".repeat(1_000)
   }
 
   expect is_within_quota(900, sample) and not is_within_quota(1_000, sample)
@@ -253,33 +250,19 @@ test "a sample only grows" {
   expect broken_by_editing("ann", sample => sample.versions[0].outcome.fingerprint = "x") == rule
   expect broken_by_editing("ann", sample => sample.recipe.seed = "other") == rule
   expect broken_by_editing("ann", sample => sample.title = "Other") == rule
+  expect broken_by_editing("ann", sample => sample.versions[0].title = "Other") == rule
   expect broken_by_editing("ann", sample => sample.split = halves([1, 0])) == rule
   expect broken_by_editing("ann", sample => sample.split = none) == rule
   expect broken_rule("ann", 0, state => state.samples.remove("s")) == rule
 }
 
-test "a version keeps the title that it was saved under" {
+test "only its owner changes a sample's title again, or takes it back" {
   var before = starting_state()
-  _ = before.samples.update("s", sample => {
-    sample.retitle("Second")
-    made_up.grow(edit sample, [made_up.pick(3)])
-  })
-
-  spoiled = each(0..5)
-  broken = broken_from(before, "ann", 0, state => {
-    _ = state.samples.update("s", sample => {
-      sample.retitle("Third")
-      match spoiled {
-        0 => {}
-        1 => sample.former_titles.clear()
-        2 => sample.former_titles[0].title = "Other"
-        3 => sample.former_titles[0].last_version = 2
-        else => sample.former_titles.truncate(1)
-      }
-    })
-  })
-
-  expect broken == if spoiled == 0 { "" } else { "a sample only grows" }
+  before.titles.put("s", "Second")
+  rule = "only its owner changes a sample"
+  expect broken_from(before, "ann", 0, state => state.titles.put("s", "Third")) == ""
+  expect broken_from(before, "bo", 0, state => state.titles.put("s", "Third")) == rule
+  expect broken_from(before, "bo", 0, state => state.titles.remove("s")) == rule
 }
 
 test "no file is in a sample twice" {

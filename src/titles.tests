@@ -118,6 +118,16 @@ test "a title may be the same as before, or as long as a new sample's, and is sh
   })
 }
 
+test "changing a title doesn't save the whole sample again" {
+  with_server(() => {
+    ann = sign_up("ann")
+    id = scene.ask(ann, 3).text_at("sample")
+    writes = scenarios.count_writes_containing("cc-by")  // Its recipe has these terms.
+    for title in ["One", "Two", "One"] { expect retitle(ann, id, title).status() == 200 }
+    expect writes > 0 and scenarios.count_writes_containing("cc-by") == writes
+  })
+}
+
 test "a change of title that's sent again doesn't undo a later one" {
   with_six_papers(() => {
     ann = sign_up("ann")
