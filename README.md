@@ -74,6 +74,7 @@ sha256sum -c SHA256SUMS
 | `POST /samples/:id/versions` | owner | Enlarges it to `size`, optionally with a higher `journal_cap`, an `edition` or `if_short` |
 | `POST /samples/:id/previews` | owner | Shows what that would save, and what size or cap would be full |
 | `PUT /samples/:id/split` | owner | Splits it into `portions`, once |
+| `PUT /samples/:id/title` | owner | Changes its `title`, and shows the sample. It makes no new version |
 | `GET /samples/:id` | anyone with the id | Its recipe and versions |
 | `GET /samples/:id/versions/:n` | the same | Its citation, groups, shortages, portions and count of gaps |
 | `GET /samples/:id/versions/:n/manifest` | the same | Its articles in order, including the gaps and their reasons |
@@ -84,6 +85,8 @@ sha256sum -c SHA256SUMS
   that file gets 409 `withdrawn_file`, with that id and the reason for the withdrawal. A file that an
   available article has gets 409 `duplicate_file`, and `corrects` with a file that no article ever had
   gets 409 `not_a_correction`.
+- A title is one line of 1 to 1,000 characters. A new one shows at once in the sample and in its owner's
+  list, and later versions are cited under it. A version that's already saved keeps its citation.
 - `only` and `criteria` take `fields`, `languages`, `terms`, `from_year` and `to_year`.
 - A manifest or its checksums can be narrowed to `?portion=NAME`, or to what was added `?since=N`.
 - The lists of articles and of samples, and a manifest, come in pages. Pass a reply's `next` as
@@ -152,7 +155,8 @@ with the same portions, in the same order.
   An article is saved with its file's checksum and its journal's id, which no other journal is given.
 - A withdrawn file only comes back in an article that records, as the one it corrects, the latest
   withdrawn article that had it. That an upload records the `corrects` that was sent is only tested.
-- Only its owner changes a sample, and it only grows: earlier picks, versions and portions stay.
+- Only its owner changes a sample or its title. A sample only grows: earlier picks, versions and
+  portions stay, and so does the title that each version was saved with.
 - A saved sample has no file twice. Once it's split, each pick is in one portion.
 - In each version, no journal is over the cap, and no group has more picks than places. Gaps count
   toward both, so nothing can be added in place of one.
@@ -172,6 +176,11 @@ how the store keeps rows.
 - A place is left empty only if each of those has a file that the sample already has, or a journal
   that's at the cap.
 - Given the queues, each place gets the article that step 4 says.
+
+**Proved of titles**
+- A version's citation begins with the title that it was saved with, and stays the same, word for word,
+  through every change to the sample. That it's saved with the sample's latest title is only tested.
+- Samples that differ only in their titles draw the same articles in the same order.
 
 **Proved of previews and `if_short`**
 - With `refuse` or `trim`, the version that's drawn has no empty place. `refuse` only refuses a size
@@ -193,8 +202,9 @@ how the store keeps rows.
 - A download sends only the file of the article that it names, and only if that article was available
   when it was looked up.
 
-Apart from the download's, the proofs of a draw, a preview and a list are about the functions that work
-them out. That the routes pass them what was asked for, and send what they return, is only tested.
+Apart from the download's, the proofs of a draw, a title, a preview and a list are about the functions
+that work them out. That the routes pass them what was asked for, and send what they return, is only
+tested.
 
 **Checked on every change, before it's saved**
 - A member's quota.
@@ -205,11 +215,13 @@ them out. That the routes pass them what was asked for, and send what they retur
 **Only tested**
 - The order of the queues and which portion each pick goes to (steps 3 and 5), and so that a sample can
   be repeated. A separate Python program draws and splits each sample again, through random uploads,
-  withdrawals, corrections, earlier editions and raised caps. It also checks a shortage's other
-  counts, and repeats each sample as above.
+  withdrawals, corrections, earlier editions, raised caps and changes of title. It also checks a
+  shortage's other counts, and repeats each sample as above.
 - A preview's groups, portions and `added_bytes`, and that its reply has the advice that was worked out.
   The Python program checks those too, and finds the advice by trying each size and cap.
 - Which refusal a preview or a save gets, and that a save which is sent again shows its first version.
+- That a new title is shown, and has no effect on portions. Which refusal a change of title gets, and
+  that one which is sent again doesn't undo a later one.
 - That enlarging on the same edition and cap gives the same sample as asking for the larger size at
   once.
 - Which refusal an upload gets, and that it leaves no file behind.
