@@ -150,31 +150,31 @@ newline, including the gaps. To repeat a sample, send its recipe with its first 
 with the same portions, in the same order.
 
 ## What's checked
-**Proved for every route,** including any that's added later
+Here a sample's articles include its gaps, and a step is one of those in "How a sample is drawn".
+
+**Proved of the corpus, for every route,** including any that's added later
 - Only curators change the corpus. An earlier edition of it never changes, so a withdrawal is final.
-  An article is saved with its file's checksum and its journal's id, which no other journal is given.
-- A withdrawn file only comes back in an article that records, as the one it corrects, the latest
-  withdrawn article that had it. That an upload records the `corrects` that was sent is only tested.
-- Only its owner changes a sample or its title. A sample only grows: earlier picks, versions and
-  portions stay, and so does the title that each version was saved with.
-- A saved sample has no file twice. Once it's split, each pick is in one portion.
-- In each version, no journal is over the cap, and no group has more picks than places. Gaps count
+- An article is saved with its file's checksum and its journal's id. No two journals share an id.
+- A withdrawn file only comes back in an article that's recorded as correcting the latest withdrawn one
+  that had it. That the curator has to ask for this, with `corrects`, is only tested.
+
+**Proved of saved samples, for every route**
+- Only its owner changes a sample or its title.
+- A sample only grows. Its earlier articles, versions and portions stay, and so does the title that each
+  version was saved with.
+- A sample has no file twice. Once it's split, each of its articles is in one portion.
+- In each version, no journal is over the cap, and no group has more articles than places. Gaps count
   toward both, so nothing can be added in place of one.
 - A group's places are those of step 2, which is its exact share rounded up or down. A larger size
   never takes one away. No article can meet the criteria of two groups.
-- A version's counts and fingerprint are those of its picks. A group has a shortage just when it has
-  empty places, and that says how many.
-
-The last four are proved from an empty store, so they take samples that an earlier release saved on
-trust. They also go by the checksum and the journal that a sample records for each pick. That those
-are the article's own is only proved of a draw, below. All of the proofs take the library's word for
-how the store keeps rows.
+- A version's counts and fingerprint are those of its articles. A group has a shortage just when it has
+  empty places, and the shortage says how many.
 
 **Proved of a draw**
-- A group's queue has every article of that edition that meets its criteria and `only` and hadn't
-  been withdrawn by then, and no others. A draw adds only those, each with its own checksum and journal.
-- A place is left empty only if each of those has a file that the sample already has, or a journal
-  that's at the cap.
+- A group's queue has just the articles of that edition that meet its criteria and `only`, and hadn't
+  been withdrawn by then. A draw adds only those, each with its own checksum and journal.
+- A place is left empty only if each article in its queue has a file that the sample already has, or a
+  journal that's at the cap.
 - Given the queues, each place gets the article that step 4 says.
 
 **Proved of titles**
@@ -182,19 +182,19 @@ how the store keeps rows.
   through every change to the sample. That it's saved with the sample's latest title is only tested.
 - Samples that differ only in their titles draw the same articles in the same order.
 
-**Proved of previews and `if_short`**
+**Proved of previews and `if_short`,** among the sizes and caps that a request may ask for
 - With `refuse` or `trim`, the version that's drawn has no empty place. `refuse` only refuses a size
   that wouldn't be full. `trim` only refuses if no size would be, and takes off no more than it has to.
-- Of the sizes that a request may ask for, just those up to `largest_full_size` are full. `limited_by`
-  is the group of the first place that stays empty.
-- The size asked for is full at `cap_needed`. It's full at no lower cap, or at none if that's left out,
-  provided that no two articles of one edition have the same file. That's checked on every upload.
+- Just the sizes up to `largest_full_size` are full. `limited_by` is the group of the first place that
+  stays empty.
+- The size asked for is full at `cap_needed`, and at no lower cap. If that's left out, no cap makes it
+  full. This assumes that no edition has a file twice, which is checked on every upload.
 - A preview's size, cap, edition, fingerprint, `drawn`, `gaps` and `added` are those of the draw that
   saving would make from the same corpus and sample. The compiler checks that a preview saves nothing.
 
 **Proved of what a reader gets**
-- A list has just the picks of the version, portion and `since` that were asked for, in order. It's
-  refused only if one of those doesn't exist, or `since` is after the version.
+- A manifest or a list of checksums has just the articles of the version, portion and `since` that were
+  asked for, in order. Asking fails only if one of those doesn't exist, or `since` is after the version.
 - Two portions share no file, and together the portions make up the version. An earlier version's
   list, followed by what `since` gives, is the later version's.
 - A manifest names a withdrawn article in its place, with its reason and no file. The checksums have
@@ -202,33 +202,43 @@ how the store keeps rows.
 - A download sends only the file of the article that it names, and only if that article was available
   when it was looked up.
 
-Apart from the download's, the proofs of a draw, a title, a preview and a list are about the functions
-that work them out. That the routes pass them what was asked for, and send what they return, is only
-tested.
+**Where the proofs stop**
+- The proofs of draws, titles, previews and lists are about the functions that work them out. The code
+  that passes them what was asked for, and that saves or sends their answers, is only tested.
+- The proofs assume that samples which an earlier release saved already keep these rules.
+- "No file twice" and the cap go by the checksum and the journal that a sample records for each article.
+  It's proved that a draw records the right ones, but not that a route added later would.
+- Which spellings count as one journal or label is only tested. Spellings that differ by more than case,
+  or spaces at either end, can count as two journals, each with its own cap. So can Turkish names in
+  upper and lower case.
+- The proofs trust the library to keep the data, and to say who the caller is and what their role is.
 
 **Checked on every change, before it's saved**
 - A member's quota.
-- That a version which is added from a draw was drawn from the sample as it is now.
-- The rules for every route, as a second defense. For a version's places, this only checks that each
-  is within one of its share, and it leaves out shortages and overlapping groups.
+- That a draw which is being saved was made from the sample as it is now.
+- The rules that are proved for every route, as a second defense. This leaves out shortages and
+  overlapping groups, and only checks that a group's places are within one of its share.
 
 **Only tested**
-- The order of the queues and which portion each pick goes to (steps 3 and 5), and so that a sample can
-  be repeated. A separate Python program draws and splits each sample again, through random uploads,
+- The order of the queues and which portion each article goes to (steps 3 and 5), and so that a sample
+  can be repeated. A separate Python program draws and splits each sample again, through random uploads,
   withdrawals, corrections, earlier editions, raised caps and changes of title. It also checks a
   shortage's other counts, and repeats each sample as above.
-- A preview's groups, portions and `added_bytes`, and that its reply has the advice that was worked out.
-  The Python program checks those too, and finds the advice by trying each size and cap.
+- The groups, shortages and portions that a version or a preview shows, and that a citation gives its
+  version's fingerprint.
+- A preview's `added_bytes`, and that its reply has the advice that was worked out. The Python program
+  checks those too, and finds the advice by trying each size and cap.
 - Which refusal a preview or a save gets, and that a save which is sent again shows its first version.
 - That a new title is shown, and has no effect on portions. Which refusal a change of title gets, and
   that one which is sent again doesn't undo a later one.
 - That enlarging on the same edition and cap gives the same sample as asking for the larger size at
   once.
-- Which refusal an upload gets, and that it leaves no file behind.
+- That only the admin appoints and dismisses curators.
+- That an upload is saved with the description that was sent. Which refusal an upload gets, and that a
+  refused one leaves no file behind.
 - That no name in a query is ignored. The test tries each route that the server has but `/healthz`,
   including any that's added later.
-- That valid requests succeed, that a withdrawal marks the article and deletes its file, and that two
-  spellings of a label count as one.
+- That valid requests succeed, and that a withdrawal marks the article and deletes its file.
 - Requests that overlap, and what survives a crash or a full disk.
 - That members take turns, and that a sample's id stays out of the log.
 - A portion's size. In the tests it's within 2 of its exact share, and within 3 in each group. That
