@@ -47,3 +47,46 @@ The owner has already accepted these two, and they still hold.
   and group b has one in J. At size 2 and cap 1, three of four seeds left b's place empty.
 - Anyone may join, and fill the memory for good. On a server limited to 400 MB, three accounts did it with
   2,177 samples. The next draw and `/join` got 503, while reading and withdrawing still worked.
+
+## 2027-01-09, a second review, at 8695682
+**No bug found.** This one looked where the first didn't, and the first one's points are still open.
+
+### What I tried
+All of it was on the built server, except for the search for uneven portions.
+- **Accounts:** joining and appointing under 28 odd or look-alike names, asking for a role at `/join`, the
+  admin changing their own role, logging out, and restarts with other admin settings.
+- **Downloads and uploads:** resumed and conditional downloads before and after a withdrawal, transfers
+  that took over three minutes, a query in Latin-1, and one key for two files that differ in the last byte.
+- **Lists:** 612 borrowed or altered values of `from`, none of which showed another member's samples.
+  Paging through uploads, withdrawals and kills, and portions named "null", "a+b", "pilot" and "Pilot".
+  A sample's id stayed out of the log on wrong paths and methods.
+- **Stored data:** the first release's data, sessions and keys under this build. That release then refused
+  to start on the newer data, and left it whole. Real failed writes, a kill while the journal was being
+  rewritten, and ten kills just after withdrawals, which left no withdrawn file on disk.
+- **Interruptions:** hanging up during a draw, and SIGTERM with 48 draws open. Sending each again with its
+  key left just one sample for each. With 600 idle connections and 256 descriptors, it still served.
+- **Size:** 1,000,000 articles, with 30 of the largest draws or 100 readers at once, and 200 groups over
+  4,000 fields. Every request succeeded, and with 16 callers downloading, a draw took at most 7 s.
+- **README.md:** its example runs as written. A search for the most uneven portions, on a model, found
+  one that was 1.96 from its share, and one that was 3.07 from its share of a group.
+
+### For the owner to decide
+Each of these could hurt a user, but an owner could fairly want it.
+1. **No password can be changed, and an admin can't be removed.** I restarted with a new `ADMIN_PASSWORD`.
+   The new one got 401 and the old one still worked, with no warning in the log. A second admin, added
+   under a new `ADMIN_NAME`, got 403 for dismissing the first, who could still upload and withdraw. So
+   whoever learns that password can withdraw the whole corpus, which is final. A researcher who forgets
+   theirs has no route to get back to enlarging their samples. Should there be a way to change one?
+2. **An empty list of criteria accepts everything.** `"only": {"terms": []}` drew articles whose terms
+   are "all rights reserved". A script that finds no permitted terms would send just that. It's how a
+   recipe shows its defaults, but neither README.md nor NOTES.md says so. A misspelled label beside a good
+   one, as in `"fields": ["f", "gg"]` for "g", also gets no warning, even with `refuse`.
+3. **A shortage can blame `only` for articles that are gone.** Of three articles, I withdrew the two that
+   aren't "cc0". A preview of size 3 for only "cc0" said `withdrawn: 0`, and "2 outside the criteria in
+   "only"". Dropping `only` filled nothing. After I corrected the third, a preview drew its correction and
+   said that "3 withdrawn" other articles couldn't be drawn, though only two files were gone. Should these
+   counts be of what could really be drawn?
+4. **A few accounts can shut everyone out of drawing.** On 1,000,000 articles, a preview whose `only` lists
+   one unused language 19,000 times takes 24 s, where a plain one takes under 1 s. Two at once held up
+   another member's draw for 24 s. With 14 accounts sending one each, another member's change of title got
+   429 after two minutes. The owner has decided that previews need no limit, but may not have known this.
