@@ -1,5 +1,6 @@
 import json
 import server/scenarios { Reply, TestClient, anonymous, as_user, checkpoint, start }
+import ./main
 import ./scene { admin, sign_up, with_server }
 
 with scenarios
@@ -99,5 +100,102 @@ test "a new name makes the one admin, but a member's name or a bad password chan
       expect scene.upload(cara, "cara's {at}").status() == 403
       expect scene.upload(keeper, "keeper's {at}").status() == 403
     }
+  })
+}
+
+type Name = keeper | second | cara | bo
+type Password = first | second | third | short
+type Step = restart(Name, Password) | restart_without_settings | join(Name) | appoint(Name)
+type Steps = List<Step> where it.size <= 8
+
+fn Password.typed(self) -> Text {
+  if self is :short { "short" } else { "the {@name} password" }
+}
+
+// What a token lets its holder do. These two requests name nothing, so they change nothing.
+type Power = signed_out | researcher | curator | admin
+
+fn power_of(client: TestClient) -> Power {
+  match (scene.withdraw(client, 1).status(), client.put("/curators/nobody", "").status()) {
+    (401, 401) => :signed_out
+    (403, 403) => :researcher
+    (404, 403) => :curator
+    (404, 404) => :admin
+    else => panic("a token has one of those powers")
+  }
+}
+
+data Account { password: Password, power: Power, client: TestClient }
+
+// Who should be able to do what, by README.md's rules. `ended` has the sessions that should be
+// over.
+data Model { accounts: Map<Name, Account> = Map(), ended: List<TestClient> = [] }
+
+fn Model.add(edit self, name: Name, password: Password, power: Power) {
+  @accounts[name] = Account { password, power, client: logged_in(name.name, password.typed()) }
+}
+
+fn Model.take_step(edit self, step: Step) {
+  match step {
+    :restart_without_settings => restart("", "")
+    :restart(name, password) => {
+      restart(name.name, password.typed())
+      if password is :short { return }
+      if @accounts.get(name) is some(account) {
+        if account.power is not :admin or account.password == password { return }
+        @ended.push(account.client)
+      }
+
+      for _, edit account in @accounts { account.power = :researcher }
+      @add(name, password, :admin)
+    }
+    :join(name) => if not @accounts.has(name) {
+      body = json.object().put("name", name.name).put("password", Password.first.typed()).finish()
+      expect anonymous().post("/join", body).status() == 200
+      @add(name, :first, :researcher)
+    }
+    :appoint(name) => {
+      appointer = @accounts.values().first_where(it => it.power is :admin)?.client
+        else panic("there's an admin")
+      _ = appointer.put("/curators/{name.name}", "")
+      if edit @accounts.get(name) is some(account) and account.power is :researcher {
+        account.power = :curator
+      }
+    }
+  }
+}
+
+test "after any restarts, just the last admin that the settings made and their curators have power" (
+  steps: Steps,
+) {
+  set_time_limit(120s)
+  scenarios.run(main.main, autostart: false, () => {
+    var model = Model {}
+    for step in [Step.restart(:keeper, :first), :join(:cara), :appoint(:cara)] + steps {
+      model.take_step(step)
+      for _, account in model.accounts { expect power_of(account.client) == account.power }
+      for client in model.ended { expect power_of(client) == :signed_out }
+    }
+
+    for name in Name.all {
+      for password in Password.all {
+        is_theirs = model.accounts.get(name)?.password == password
+        expect try_login(name.name, password.typed()).status() == if is_theirs { 200 } else { 401 }
+      }
+    }
+  })
+}
+
+test "whatever fails as the password is replaced, the server doesn't serve the old admin or curators" {
+  set_time_limit(120s)
+  with_keeper_and_cara(((thief, _), (cara, _)) => {
+    early = simulate(() => {
+      restart("keeper", "a different password")
+      [scene.withdraw(thief, 1), scene.withdraw(cara, 2)]
+    })
+
+    expect not early.any(reply => reply.end is :status(200))
+    expect scene.withdraw(thief, 1).status() == 401 and scene.withdraw(cara, 2).status() == 403
+    expect logged_in("keeper", "a different password").get("/corpus").int_at("withdrawn") == 0
   })
 }

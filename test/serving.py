@@ -7,16 +7,20 @@ import time
 import urllib.parse
 
 
-def start_server():
-    settings = dict(os.environ, ADMIN_NAME="keeper", ADMIN_PASSWORD="a long password")
+def start_server(password="a long password"):
+    settings = dict(os.environ, ADMIN_NAME="keeper", ADMIN_PASSWORD=password)
     with open("server.log", "a") as log:
         server = subprocess.Popen([os.environ["PROGRAM"]], env=settings, stdout=subprocess.PIPE, stderr=log)
     assert server.stdout.readline(), "the server didn't start"
     return server
 
 
+def log_in(name, password):
+    return Client().send("POST", "/login", dict(name=name, password=password))["token"]
+
+
 def admin_token():
-    return Client().send("POST", "/login", dict(name="keeper", password="a long password"))["token"]
+    return log_in("keeper", "a long password")
 
 
 class Client:
