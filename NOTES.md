@@ -20,6 +20,7 @@ None.
 11. The size and the cap that a preview advises are full, and no larger size or lower cap is.
 12. With `refuse` or `trim`, I never get a version with an empty place.
 13. A title has no effect on which articles are drawn, or on their portions.
+14. Once I've replaced the admin's password, the old one gives nobody any power over the corpus.
 
 ## Other rules
 - A researcher names groups by any mix of field, language, reuse terms and years, and gives each a
@@ -30,6 +31,11 @@ None.
 - A sample is split only once, since two splits would put one file in different portions.
 - An enlargement draws on the latest edition, unless the researcher asks for an earlier one.
 - Anyone may join and draw samples, with no approval by a curator.
+- `ADMIN_NAME` is matched without regard to case. One of the two settings without the other, or a name
+  that no member could have, changes nothing and logs a warning.
+- A former admin is a researcher like any other, so their name can't make an admin again.
+- A server with no accounts doesn't start if `ADMIN_NAME` is set and that admin can't be made, since a
+  stranger could then take the name. No server starts if it can't save a change of admin or password.
 - A draw never goes back on a pick. So an earlier place may use up a journal that a later group
   needed, even where another choice would have filled both.
 - The owner has accepted the limits (96 KiB for a recipe, 64 open requests, 400 MB and 100,000 keys a

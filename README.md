@@ -10,7 +10,20 @@ no file is in it twice, and a withdrawn article stays in it as a named gap.
     ADMIN_NAME=keeper ADMIN_PASSWORD='a long password' tmp/main
 
 It listens on 127.0.0.1:8080, and keeps its data in data/. `HOST`, `PORT` and `DATA` change those.
-The admin is a curator, and appoints others. Anyone may join as a researcher.
+The admin is a curator, and appoints others. Anyone may join as a researcher. Members can't change
+their passwords.
+
+At each start, before any request is served, `ADMIN_NAME` and `ADMIN_PASSWORD` say who the one admin is.
+So if the password leaks, restart with another.
+- A different password replaces the admin's, and ends their sessions.
+- A new name makes an admin, and any other becomes a researcher. That account keeps its password, so
+  don't appoint it as a curator if the password has leaked.
+- When either happens, every curator becomes a researcher too, since a thief may have appointed them.
+  The log says so. Everyone keeps their samples.
+- Unchanged or absent settings change nothing. On data from a release before these rules, the first
+  start with both settings counts as a change of password.
+- An unacceptable password, or the name of a member who isn't an admin, changes nothing, and logs a
+  warning. **The old password then still works,** so check the log.
 
 If you run a public server:
 - Limit who can reach `/join`, since accounts can fill the memory for good.
@@ -215,6 +228,7 @@ Here a sample's articles include its gaps, and a step is one of those in "How a 
 
 **Checked on every change, before it's saved**
 - A member's quota.
+- That a start which changes the admin or their password leaves one admin and no curators.
 - That a draw which is being saved was made from the sample as it is now.
 - The rules that are proved for every route, as a second defense. This leaves out shortages and
   overlapping groups, and only checks that a group's places are within one of its share.
@@ -234,6 +248,8 @@ Here a sample's articles include its gaps, and a step is one of those in "How a 
 - That enlarging on the same edition and cap gives the same sample as asking for the larger size at
   once.
 - That only the admin appoints and dismisses curators.
+- What the admin's settings do, and so that a replaced password and its sessions stop working. The tests
+  try random restarts, a crash or a bad disk during one, and data from an earlier release.
 - That an upload is saved with the description that was sent. Which refusal an upload gets, and that a
   refused one leaves no file behind.
 - That no name in a query is ignored. The test tries each route that the server has but `/healthz`,

@@ -81,7 +81,7 @@ test "a new name makes the one admin, but a member's name or a bad password chan
     expect second.put("/curators/bo", "").status() == 204
 
     bo = scene.log_in("bo")
-    for at, (name, password) in [
+    refused: List<(Text, Text)> = [
       ("cara", "keeper password"),
       ("bo", "a different password"),
       ("keeper", "keeper password"),
@@ -90,7 +90,12 @@ test "a new name makes the one admin, but a member's name or a bad password chan
       ("second", "a line break\n"),
       ("third", "short"),
       (" third", "a different password"),
-    ] {
+      ("long".repeat(300), "a different password"),
+      ("", "a different password"),
+      ("third", ""),
+    ]
+
+    for at, (name, password) in refused {
       since = checkpoint()
       restart(name, password)
       expect since.was_logged("WARNING: ADMIN_NAME and ADMIN_PASSWORD changed nothing")
@@ -100,6 +105,14 @@ test "a new name makes the one admin, but a member's name or a bad password chan
       expect scene.upload(cara, "cara's {at}").status() == 403
       expect scene.upload(keeper, "keeper's {at}").status() == 403
     }
+  })
+}
+
+test "a server with no accounts doesn't start with settings that can't make its admin" {
+  (name, password) = each(("keeper", "short"), ("keeper", ""), (" keeper", "keeper password"))
+  settings = ["ADMIN_NAME={name}", "ADMIN_PASSWORD={password}", "PORT=8090", "DATA=data"]
+  scenarios.run(main.main, autostart: false, settings: settings.map(it => it[..]), () => {
+    expect scenarios.run_command("").exit_code == 2
   })
 }
 

@@ -12,6 +12,7 @@ import server/members
 import server/saved_state
 import ./access
 import ./accounts
+import ./admin_settings
 import ./citation_routes
 import ./corpus_routes
 import ./queries
@@ -55,7 +56,7 @@ fn main() {
   // Check the settings first, since opening the data may upgrade it, and that can't be undone.
   http_config.validate(host)
   with saved_state.Store = database.open(store_options) {
-    members.add_admin_from_env("ADMIN_NAME", "ADMIN_PASSWORD", database, role: access.admin_role)
+    admin_settings.apply()
     cores.each(config.core_count(port), _ => {
       http.serve(
         host,

@@ -64,6 +64,9 @@ pub type State {
   // The title of each sample that has been given a new one, by the sample's id. It may change any
   // number of times, so it's kept out of the sample's row, which can take megabytes to save again.
   pub titles: store.Table<Text, Text> = store.Table(),
+
+  // Of ADMIN_PASSWORD, at the last start that changed the admin or their password.
+  pub admin_password_hash: Text? = none,
 }
 
 pub State is store.Tables
@@ -84,7 +87,12 @@ pub State is saved_state.Stored {
 
   fn rules(before: State, after: State, edit tx: Tx) {
     // A new table won't compile until it's listed here.
-    State { edition, articles, journal_ids, samples, titles } = after
+    State { edition, articles, journal_ids, samples, titles, admin_password_hash } = after
+
+    shuts_out_others = admin_password_hash == before.admin_password_hash
+      or access.staff(tx.members).map(member => member.role) == [access.admin_role]
+
+    tx.guard_rule("a new admin password leaves one admin and no curators", shuts_out_others)
 
     corpus_is_unchanged = edition == before.edition
       and articles.all_changes(before.articles, (_, _, _) => false)

@@ -1,6 +1,7 @@
 // These tests break each rule in `State.rules` on purpose. The routes never do, so nothing else
 // would notice if a rule were weakened or removed.
 import bytes
+import server/members
 import ./draw { Pick }
 import ./made_up
 import ./plan { Plan }
@@ -40,6 +41,24 @@ fn broken_by_putting(id: Int, article: Article, role: Int = access.curator_role)
     state.edition += 1
     state.articles.put(id, article)
   })
+}
+
+// The members come after 1,000 researchers, so that they're past the first page.
+fn broken_by_new_password(roles: [Int]) -> Text {
+  var tx = saved_state.fake_tx("", Moment.epoch(), 0)
+  for at, role in List.filled(1_000, access.researcher_role) + roles {
+    member = members.add_account(edit tx, "member{at}", members.no_password(), database)
+    members.set_role(edit tx, member.id, role, members.allowed_by_app(), database)
+  }
+
+  saved_state.run_rules(State {}, State { admin_password_hash: "new" }, edit tx)
+  if tx.broken_rule is some(rule) { "{rule.text()}" } else { "" }
+}
+
+test "a new admin password leaves one admin and no curators" {
+  expect broken_by_new_password([2]) == ""
+  roles: List<Int> = each([], [1], [1, 2], [2, 2])
+  expect broken_by_new_password(roles) == "a new admin password leaves one admin and no curators"
 }
 
 test "only curators change the corpus" {
