@@ -78,6 +78,19 @@ pub fn sample_request(
   body.finish()
 }
 
+// Asks for a sample with the seed "1", and one group that has no criteria.
+pub fn one_group(size: Int, journal_cap: Int = 9, only: Criteria = Criteria {}, edition: Int? = none) -> Text {
+  var body = json.object()
+    .put("title", "T")
+    .put("seed", "1")
+    .put("size", size)
+    .put("journal_cap", journal_cap)
+    .put("only", only)
+    .put("groups", [Group { name: "all", share: 1 }])
+  if edition is some(number) { body = body.put("edition", number) }
+  body.finish()
+}
+
 // The path of the version that a reply shows.
 pub fn path_of(version: Reply) -> Text {
   "/samples/{version.text_at("sample")}/versions/{version.int_at("version")}"
@@ -99,6 +112,12 @@ pub fn enlarge(
 // The checksums of the version that a reply shows.
 pub fn checksums(version: Reply, query: Str = "") -> Text {
   anonymous().get("{path_of(version)}/checksums?{query}").body
+}
+
+// The ids of the articles in the version that a reply shows, in order.
+pub fn article_ids(version: Reply) -> List<Int> {
+  listed = anonymous().get("{path_of(version)}/manifest")
+  List.filled_by(listed.int_at("entries.size"), at => listed.int_at("entries.{at}.article.id"))
 }
 
 pub fn split_in_two(researcher: TestClient, id: Str, second_name: Str = "main") -> Reply {
