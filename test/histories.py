@@ -22,6 +22,7 @@ GROUPINGS = [
     [dict(languages=["en"], terms=["cc0"]), dict(languages=["fr"]), dict(languages=["en"], terms=["cc-by"])],
 ]
 ONLY = [dict(), dict(terms=["CC0"]), dict(from_year=2020), dict(fields=["biology", "law"], languages=["en"])]
+JOURNALS = ["Tıp Dergisi %d", " TIP DERGİSİ %d", "tip  dergisi %d", "Tıp\N{NO-BREAK SPACE}Dergisi %d"]
 
 # Unlike a label, a seed is used just as it's sent.
 SEEDS = [form % n for form in ("Seed %d", " Seed %d ", "Gru\N{COMBINING DIAERESIS}n:%d") for n in range(3)]
@@ -95,7 +96,7 @@ class History:
         if not all(it.is_withdrawn() for it in had_file):
             return
         description = dict(
-            journal=rng.choice(["Journal %d", " JOURNAL %d"]) % rng.randrange(self.journals),
+            journal=rng.choice(JOURNALS) % rng.randrange(self.journals),
             field=rng.choice(["biology", "Biology ", "history", "law"]),
             year=rng.randint(2019, 2021) + 10 * self.number,
             language=rng.choice(["en", "EN", "fr"]),

@@ -14,6 +14,11 @@ def label_key(label):
     return label.strip().lower()
 
 
+def journal_key(name):
+    """This is only right for a corpus that no earlier release uploaded to."""
+    return " ".join(name.translate(str.maketrans("ıİ", "ii")).lower().split())
+
+
 @dataclasses.dataclass
 class Article:
     id: int  # also the edition that added it
@@ -26,7 +31,7 @@ class Article:
     withdrawn_in: float = math.inf  # the first edition that lacks it
 
     def __post_init__(self):
-        self.sha256, self.journal_key = sha256(self.contents), label_key(self.journal)
+        self.sha256, self.journal_key = sha256(self.contents), journal_key(self.journal)
 
     def is_withdrawn(self):
         return self.withdrawn_in != math.inf
