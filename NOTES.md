@@ -46,8 +46,9 @@ None.
   refused with no `field`. `/healthz` takes any query.
 - A withdrawal is final, and deletes the file. Withdrawing again keeps the first reason. A download
   that had already begun may still finish.
-- Fields, languages, terms and journals are compared without regard to case or to spaces at either
-  end. Other variants, such as "en" and "english", are different.
+- Fields, languages and terms are compared without regard to case or to spaces at either end. Other
+  variants, such as "en" and "english", are different.
+- A shortage names a journal as its first article spelled it.
 - Samples are never deleted, since they may have been cited, and neither are accounts.
 - A gap keeps its group's place and counts toward its journal's cap. If it's corrected, the new
   article isn't drawn into a sample that has the gap.

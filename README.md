@@ -98,6 +98,10 @@ sha256sum -c SHA256SUMS
   that file gets 409 `withdrawn_file`, with that id and the reason for the withdrawal. A file that an
   available article has gets 409 `duplicate_file`, and `corrects` with a file that no article ever had
   gets 409 `not_a_correction`.
+- An upload's journal is matched without regard to case or to spaces at either end. If that finds none,
+  it's matched again, with any run of white space as one space, and with i, I, ı and İ as one letter.
+  The earliest such journal wins. Names are shown as they were typed. Articles that an earlier release
+  saved keep their journals, even two that would now be one.
 - A title is one line of 1 to 1,000 characters. A new one shows at once in the sample and in its owner's
   list, and later versions are cited under it. A version that's already saved keeps its citation.
 - `only` and `criteria` take `fields`, `languages`, `terms`, `from_year` and `to_year`.
@@ -167,7 +171,8 @@ Here a sample's articles include its gaps, and a step is one of those in "How a 
 
 **Proved of the corpus, for every route,** including any that's added later
 - Only curators change the corpus. An earlier edition of it never changes, so a withdrawal is final.
-- An article is saved with its file's checksum and its journal's id. No two journals share an id.
+- An article is saved with its file's checksum and its journal's id. No two journals share an id, and a
+  new journal doesn't match another.
 - A withdrawn file only comes back in an article that's recorded as correcting the latest withdrawn one
   that had it. That the curator has to ask for this, with `corrects`, is only tested.
 
@@ -221,9 +226,8 @@ Here a sample's articles include its gaps, and a step is one of those in "How a 
 - The proofs assume that samples which an earlier release saved already keep these rules.
 - "No file twice" and the cap go by the checksum and the journal that a sample records for each article.
   It's proved that a draw records the right ones, but not that a route added later would.
-- Which spellings count as one journal or label is only tested. Spellings that differ by more than case,
-  or spaces at either end, can count as two journals, each with its own cap. So can Turkish names in
-  upper and lower case.
+- Which spellings count as one journal or label is only tested. Spellings that differ in other ways than
+  those under "Routes", such as an abbreviation, count as two journals, each with its own cap.
 - The proofs trust the library to keep the data, and to say who the caller is and what their role is.
 
 **Checked on every change, before it's saved**

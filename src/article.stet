@@ -20,9 +20,16 @@ fn is_one_line(text: Str) -> Bool {
   not unicode.trim(text).is_empty() and not text.bytes.any(b => b < ' ' or b == 0x7f)
 }
 
-// Labels are compared in this form, so that "Biology " and "biology" are one field, and a journal
-// can't get past its cap by another spelling.
+// Labels are compared in this form, so that "Biology " and "biology" are one field.
 pub fn label_key(label: Str) -> Text { unicode.name_key(label) }
+
+// Takes a journal's `label_key`, and makes each run of white space one space, and i, I, ı and İ one
+// letter. So a journal can't get past its cap by such a spelling.
+pub fn loose_key(key: Str) -> Text {
+  // `label_key` has made I an i, and İ an i with a combining dot.
+  one_i = unicode.nfd(key).replace("ı", "i").replace("i\u{307}", "i")
+  unicode.words(one_i).join(" ")
+}
 
 // What researchers select by. The texts are from `label_key`.
 pub data Facets { field: Text, year: Year, language: Text, terms: Text }

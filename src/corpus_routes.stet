@@ -11,7 +11,7 @@ import ./article {
   Article, Description, Extension, Facets, Label, Line, Withdrawal, Year, label_key,
 }
 import ./census { Census }
-import ./state { Articles, State, database, latest_withdrawn }
+import ./state { Articles, State, database, find_journal, latest_withdrawn }
 
 const max_file_bytes = 100 << 20
 
@@ -136,9 +136,12 @@ fn upload(curator: Staff<Text>, edit out: http.Stream, request: Request, new: Ne
       }
 
       state.edition += 1
-      journal = label_key(new.journal)
-      journal_id = state.journal_ids.get(journal) else state.edition
-      state.journal_ids.put(journal, journal_id)
+      known = find_journal(state.journal_ids, new.journal)
+      if known is none {
+        state.journal_ids.insert(label_key(new.journal), state.edition)
+      }
+
+      journal_id = known else state.edition
 
       article = Article { description: new.describe(file, journal_id), status: :available(file) }
       state.articles.insert(state.edition, article)

@@ -79,7 +79,12 @@ pub fn sample_request(
 }
 
 // Asks for a sample with the seed "1", and one group that has no criteria.
-pub fn one_group(size: Int, journal_cap: Int = 9, only: Criteria = Criteria {}, edition: Int? = none) -> Text {
+pub fn one_group(
+  size: Int,
+  journal_cap: Int = 9,
+  only: Criteria = Criteria {},
+  edition: Int? = none,
+) -> Text {
   var body = json.object()
     .put("title", "T")
     .put("seed", "1")

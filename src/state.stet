@@ -3,7 +3,7 @@ import bytes
 import server/saved_state { Tx }
 import server/store
 import ./access
-import ./article { Article, label_key }
+import ./article { Article, label_key, loose_key }
 import ./audit
 import ./sample { Sample }
 
@@ -53,12 +53,28 @@ pub fn latest_withdrawn(articles: Articles, sha256: Text) -> Int? {
   articles.all_with_key(it => it.withdrawn_file, sha256).keys().max()
 }
 
+pub data JournalIndexes { loose: store.Index<Text> }
+
+pub JournalIndexes is store.Indexes<Text, Int> {
+  // This isn't unique, since an earlier release saved such spellings as separate journals.
+  fn add_keys(edit self, key: Text, _id: Int) { @loose.add(loose_key(key)) }
+}
+
+// Each journal's id, by the `label_key` of its first article's spelling.
+pub type JournalIds = store.Table<Text, Int, store.InMemory, JournalIndexes>
+
+// The id of the journal that an upload under this name belongs to, unless it begins a new one.
+pub fn find_journal(journal_ids: JournalIds, name: Str) -> Int? {
+  key = label_key(name)
+  journal_ids.get(key) else journal_ids.all_with_key(it => it.loose, loose_key(key)).values().min()
+}
+
 // Each change to the corpus makes a new edition of it. An article's id is the number of the edition
 // that added it.
 pub type State {
   pub edition: Int = 0,
   pub articles: Articles = store.Table(),
-  pub journal_ids: store.Table<Text, Int> = store.Table(),  // by the name's `label_key`
+  pub journal_ids: JournalIds = store.Table(),
   pub samples: store.Table<Text, Sample, store.InMemory, SampleIndexes> = store.Table(),
 
   // The title of each sample that has been given a new one, by the sample's id. It may change any
@@ -125,14 +141,21 @@ pub State is saved_state.Stored {
     kept_own_ids = tx.keeps_rule("a journal's id is that of one of its articles", own_ids)
     proved require kept_own_ids
 
+    really_new = journal_ids.all_changes(before.journal_ids, (journal, _, _) => {
+      journal_ids.count_by(it => it.loose, loose_key(journal)) == 1
+    })
+
+    kept_really_new =
+      tx.keeps_rule("a new journal isn't another spelling of one that there is", really_new)
+    proved require kept_really_new
+
     // A draw knows a file by this checksum, and a journal by this id. An article that was added as
     // withdrawn would have no file to compare.
     true_descriptions = articles.all_changes(before.articles, (_, was, now) => {
       article = now else return true
       :available(file) = article.status else return was is not none
       article.description.sha256 == file.sha256
-        and journal_ids.get(label_key(article.description.journal))
-          == article.description.journal_id
+        and find_journal(journal_ids, article.description.journal) == article.description.journal_id
     })
 
     kept_true_descriptions =

@@ -90,19 +90,34 @@ test "a journal keeps its id" {
     == "a journal keeps its id"
 }
 
-test "a journal's id is that of one of its articles" {
-  rule = "a journal's id is that of one of its articles"
-  id = each(1, 4, 5)
-  broken = broken_rule("cy", access.curator_role, state => {
+fn broken_by_new_journal(name: Str, id: Int) -> Text {
+  var before = starting_state()
+  before.journal_ids.insert("tıp dergisi", 2)
+  broken_from(before, "cy", access.curator_role, state => {
     var article = made_up.article("c")
-    article.description.journal = "Past"
+    article.description.journal = name
     article.description.journal_id = id
     state.edition += 1
     state.articles.insert(4, article)
-    state.journal_ids.insert("past", id)
+    state.journal_ids.insert(label_key(name), id)
   })
+}
 
-  expect broken == if id == 4 { "" } else { rule }
+test "a journal's id is that of one of its articles" {
+  rule = "a journal's id is that of one of its articles"
+  id = each(1, 4, 5)
+  expect broken_by_new_journal("Past", id) == if id == 4 { "" } else { rule }
+}
+
+test "a new journal isn't another spelling of one that there is" {
+  expect broken_by_new_journal(each("TIP DERGİSİ", "Tıp  Dergisi"), 4)
+    == "a new journal isn't another spelling of one that there is"
+}
+
+test "a name finds its own journal, or else the earliest that it loosely matches" {
+  var ids: JournalIds = store.Table()
+  for (key, id) in [("a  b", 7), ("a b", 9), ("a\u{a0}b", 3)] { ids.insert(key, id) }
+  expect ["A B", "a  b ", "a   b", "ab"].map(name => find_journal(ids, name)) == [9, 7, 3, none]
 }
 
 test "an article has its file's checksum and its journal's id" {
