@@ -1,0 +1,55 @@
+import json
+import server/scenarios { Reply, TestClient }
+import ./scene { admin, checksums, path_of, sign_up, with_server }
+
+with scenarios
+
+// The `corrected_by` of the withdrawn article at this path in a reply, or a dash if it's left out.
+fn corrected_by(reply: Reply, path: Str = "") -> Text {
+  shown = json.parse(if path.is_empty() { reply.body } else { reply.json_at(path) })
+  expect shown.root().get("file") is none and shown.root().get("withdrawn") is not none
+  shown.at("withdrawn").get("corrected_by").map(it => it.json()) else "-"
+}
+
+test "a gap names the article that has its file now, and stays a gap" {
+  with_server(() => {
+    (keeper, ann) = (admin(), sign_up("ann"))
+    scene.stock(keeper, 1, 3, "biology")
+    saved = ann.post("/samples", scene.one_group(size: 3))
+    expect corrected_by(scene.withdraw(keeper, 2)) == "-"
+    listed = checksums(saved)
+
+    expect scene.upload(keeper, "paper 2", corrects: "2").int_at("id") == 5
+    gap = scene.article_ids(saved).find(2) else panic("the sample has every article")
+    expect corrected_by(ann.get("{path_of(saved)}/manifest"), "entries.{gap}.article") == "5"
+    expect corrected_by(ann.get("/articles/2")) == "5"
+    expect corrected_by(ann.get("/articles"), "articles.1") == "5"
+
+    version = ann.get(path_of(saved))
+    expect version.text_at("citation") == saved.text_at("citation") and version.int_at("gaps") == 1
+    expect checksums(saved) == listed and ann.get("/files/2.pdf").status() == 410
+
+    _ = scene.withdraw(keeper, 5)
+    expect [2, 5].map(id => corrected_by(ann.get("/articles/{id}"))) == ["-", "-"]
+    expect scene.upload(keeper, "paper 2", corrects: "5").int_at("id") == 7
+    expect [2, 5].map(id => corrected_by(ann.get("/articles/{id}"))) == ["7", "7"]
+  })
+}
+
+test "a withdrawal that's sent again, even with its key, shows the correction that there is now" {
+  with_server(() => {
+    keeper = admin()
+    (first, second) =
+      (keeper.with_header("idempotency-key", "1"), keeper.with_header("idempotency-key", "2"))
+    _ = scene.upload(keeper, "abc")
+    expect corrected_by(scene.withdraw(first, 1)) == "-"
+
+    _ = scene.upload(keeper, "abc", corrects: "1")
+    again = scene.withdraw(first, 1)
+    expect corrected_by(again) == "3" and again.header("x-already-done") == "1"
+    expect corrected_by(scene.withdraw(second, 1)) == "3"
+
+    _ = scene.withdraw(keeper, 3)
+    expect corrected_by(scene.withdraw(second, 1)) == "-"
+  })
+}
