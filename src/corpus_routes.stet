@@ -43,10 +43,18 @@ pub data ArticleView is Json {
   withdrawn: WithdrawalView?,
 }
 
-pub data WithdrawalView { at: Moment, reason: Text }
+// `corrected_by` is the article that's available now with the same file.
+pub data WithdrawalView { at: Moment, reason: Text, corrected_by: Int? = none }
 
-// Whether it names the article, and has a file if that's available, or else says why it's gone.
-pub spec fn ArticleView.shows(self, id: Int, article: Article) -> Bool {
+spec fn offers_file(articles: Articles, id: Int, sha256: Str) -> Bool {
+  articles.row(id) is some(article)
+    and article.status is :available(_)
+    and article.description.sha256 == sha256
+}
+
+// Whether it names the article, and has a file if that's available, or else says why it's gone, and
+// where its file is now.
+pub spec fn ArticleView.shows(self, articles: Articles, id: Int, article: Article) -> Bool {
   description = article.description
   @id == id
     and @title == description.title
@@ -58,11 +66,14 @@ pub spec fn ArticleView.shows(self, id: Int, article: Article) -> Bool {
         and @withdrawn is some(shown)
         and shown.reason == withdrawal.reason
         and shown.at == withdrawal.at
+        and every other: Int {
+          (shown.corrected_by == other) == offers_file(articles, other, description.sha256)
+        }
     }
 }
 
-pub fn article_view(id: Int, article: Article) -> ArticleView {
-  claim result.shows(id, article)
+pub fn article_view(articles: Articles, id: Int, article: Article) -> ArticleView {
+  claim result.shows(articles, id, article)
 
   Description { title, journal, facets, sha256, bytes, .. } = article.description
   Facets { field, year, language, terms } = facets
@@ -145,7 +156,7 @@ fn upload(curator: Staff<Text>, edit out: http.Stream, request: Request, new: Ne
 
       article = Article { description: new.describe(file, journal_id), status: :available(file) }
       state.articles.insert(state.edition, article)
-      Created(article_view(state.edition, article)).respond()
+      Created(article_view(state.articles, state.edition, article)).respond()
     },
   )
 }
@@ -174,7 +185,7 @@ fn withdraw(curator: Staff<Text>, request: Request, id: Int, notice: Notice) -> 
       state.articles.put(id, article)
     }
 
-    http.json_of(200, article_view(id, article))
+    http.json_of(200, article_view(state.articles, id, article))
   })
 }
 
@@ -186,13 +197,14 @@ data ArticlePage is Json { articles: List<ArticleView>, next: Text? }
 fn list(_: SignedIn<Text>, request: Request, paging: Paging) -> ArticlePage {
   database.read(request, state => {
     page = state.articles.all()
-      .page(paging.from, paging.limit, (id, article) => article_view(id, article))
+      .page(paging.from, paging.limit, (id, article) => article_view(state.articles, id, article))
     ArticlePage { articles: page.items, next: page.next }
   })
 }
 
 fn show(_: SignedIn<Text>, id: Int) -> ArticleView {
-  article_view(id, error.found(database.state().articles.get(id)))
+  state = database.state()
+  article_view(state.articles, id, error.found(state.articles.get(id)))
 }
 
 fn show_census(_: SignedIn<Text>, request: Request) -> Census {

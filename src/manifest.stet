@@ -147,7 +147,7 @@ spec fn Entry.shows(self, articles: Articles, sample: Sample, at: Int) -> Bool {
       sample.split is none
     })
     and articles.row(pick.article) is some(article)
-    and @article.shows(pick.article, article)
+    and @article.shows(articles, pick.article, article)
 }
 
 pub data Page is Json { entries: List<Entry>, next: Int? }
@@ -177,7 +177,7 @@ fn entry_at(articles: Articles, sample: Sample, at: Int) -> Entry {
     position: at + 1,
     group: sample.recipe.groups[pick.group].name,
     portion: if sample.split is some(split) { split.portions[split.dealt[at]].name } else { none },
-    article: article_view(pick.article, article_at(articles, pick.article)),
+    article: article_view(articles, pick.article, article_at(articles, pick.article)),
   }
 }
 

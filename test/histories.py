@@ -34,6 +34,7 @@ CASES = {
     "not_a_correction",
     "a correction of a correction",
     "a gap",
+    "a corrected gap",
     "an article drawn as a gap",
     "an enlargement from an earlier edition than the last",
     "an enlargement with a raised cap",
@@ -305,7 +306,10 @@ class History:
             assert (shown["id"], shown["title"], shown["sha256"]) == (article.id, f"Paper {article.id}", article.sha256)
             if article.is_withdrawn():
                 assert "file" not in shown and shown["withdrawn"]["reason"] == f"Notice {article.withdrawn_in}"
+                has_file = [it.id for it in self.articles if it.sha256 == article.sha256 and not it.is_withdrawn()]
+                assert [value for name, value in shown["withdrawn"].items() if name == "corrected_by"] == has_file
                 self.note("a gap")
+                self.note("a corrected gap", has_file)
             else:
                 assert "withdrawn" not in shown and shown["file"] == f"{article.id}.pdf"
             if sample.portion_of is not None:
