@@ -46,6 +46,8 @@ None.
   refused with no `field`. `/healthz` takes any query.
 - A withdrawal is final, and deletes the file. Withdrawing again keeps the first reason. A download
   that had already begun may still finish.
+- A withdrawal that's repeated with its `Idempotency-Key` shows the `corrected_by` that there is now. A
+  repeated upload gets its first reply, even if the article has been withdrawn since.
 - Fields, languages and terms are compared without regard to case or to spaces at either end. Other
   variants, such as "en" and "english", are different.
 - A shortage names a journal as its first article spelled it.

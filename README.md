@@ -98,6 +98,9 @@ sha256sum -c SHA256SUMS
   that file gets 409 `withdrawn_file`, with that id and the reason for the withdrawal. A file that an
   available article has gets 409 `duplicate_file`, and `corrects` with a file that no article ever had
   gets 409 `not_a_correction`.
+- Wherever a withdrawn article is shown as JSON, its `withdrawn` has `corrected_by`, which is the id of
+  the article that's available now with the same file. It's left out if there's none. A gap stays a gap
+  even so: its download gets 410, and it's still in `gaps` and a comment in the checksums.
 - An upload's journal is matched without regard to case or to spaces at either end. If that finds none,
   it's matched again, with any run of white space as one space, and with i, I, ı and İ as one letter.
   The earliest such journal wins. Names are shown as they were typed. Articles that an earlier release
@@ -215,8 +218,9 @@ Here a sample's articles include its gaps, and a step is one of those in "How a 
   asked for, in order. Asking fails only if one of those doesn't exist, or `since` is after the version.
 - Two portions share no file, and together the portions make up the version. An earlier version's
   list, followed by what `since` gives, is the later version's.
-- A manifest names a withdrawn article in its place, with its reason and no file. The checksums have
-  it as a comment, and the version counts it as a gap.
+- A manifest names a withdrawn article in its place, with its reason and no file. Its `corrected_by` is
+  the available article that has its file, and is left out only if there's none. The checksums have it as
+  a comment, and the version counts it as a gap.
 - A download sends only the file of the article that it names, and only if that article was available
   when it was looked up.
 

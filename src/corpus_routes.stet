@@ -11,6 +11,7 @@ import ./article {
   Article, Description, Extension, Facets, Label, Line, Withdrawal, Year, label_key,
 }
 import ./census { Census }
+import ./repeats { with_body }
 import ./state { Articles, State, database, find_journal, latest_withdrawn }
 
 const max_file_bytes = 100 << 20
@@ -44,7 +45,7 @@ pub data ArticleView is Json {
 }
 
 // `corrected_by` is the article that's available now with the same file.
-pub data WithdrawalView { at: Moment, reason: Text, corrected_by: Int? = none }
+pub data WithdrawalView { at: Moment, reason: Text, corrected_by: Int? }
 
 spec fn offers_file(articles: Articles, id: Int, sha256: Str) -> Bool {
   articles.row(id) is some(article)
@@ -79,7 +80,10 @@ pub fn article_view(articles: Articles, id: Int, article: Article) -> ArticleVie
   Facets { field, year, language, terms } = facets
   (file, withdrawn): (Text?, WithdrawalView?) = match article.status {
     :available(_) => (article.file_name(id), none)
-    :withdrawn(Withdrawal { at, reason, .. }) => (none, WithdrawalView { at, reason })
+    :withdrawn(Withdrawal { at, reason, .. }) => {
+      corrected_by = articles.find(it => it.available_file, sha256).map(((other, _)) => other)
+      (none, WithdrawalView { at, reason, corrected_by })
+    }
   }
 
   ArticleView { id, title, journal, field, year, language, terms, sha256, bytes, file, withdrawn }
@@ -174,7 +178,7 @@ data Notice is Json { reason: Line }
 
 // Withdrawing an article again changes nothing.
 fn withdraw(curator: Staff<Text>, request: Request, id: Int, notice: Notice) -> Response {
-  database.write(request, curator, (state, tx) => {
+  saved = database.write(request, curator, (state, tx) => {
     check_curator(tx)
     tx.allow_when_full()
     var article = error.found(state.articles.get(id))
@@ -185,8 +189,10 @@ fn withdraw(curator: Staff<Text>, request: Request, id: Int, notice: Notice) -> 
       state.articles.put(id, article)
     }
 
-    http.json_of(200, article_view(state.articles, id, article))
+    http.empty(200)
   })
+
+  with_body(saved, latest_view(id))
 }
 
 pub type PageSize = Int where 1 <= it <= 1_000
@@ -202,7 +208,9 @@ fn list(_: SignedIn<Text>, request: Request, paging: Paging) -> ArticlePage {
   })
 }
 
-fn show(_: SignedIn<Text>, id: Int) -> ArticleView {
+fn show(_: SignedIn<Text>, id: Int) -> ArticleView { latest_view(id) }
+
+fn latest_view(id: Int) -> ArticleView {
   state = database.state()
   article_view(state.articles, id, error.found(state.articles.get(id)))
 }

@@ -10,6 +10,7 @@ import ./draft { Draft }
 import ./plan { IfShort, Plan }
 import ./preview { Preview }
 import ./recipe { Criteria, Groups, Recipe }
+import ./repeats { with_body }
 import ./sample { Extent, JournalCap, Sample, SampleSize }
 import ./sample_views { SampleView, sample_view, version_view }
 import ./split { Portions }
@@ -256,11 +257,6 @@ fn show_saved(saved: Response) -> Response {
   }) else panic("samples are never removed")
 
   with_body(saved, view)
-}
-
-fn with_body<T: Json>(saved: Response, view: T) -> Response {
-  shown = http.json_of(saved.status, view)
-  if saved.is_repeat { shown.as_repeat() } else { shown }
 }
 
 fn own_sample(state: State, member: Str, id: Str) -> Sample {
