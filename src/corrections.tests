@@ -1,5 +1,6 @@
 import json
 import server/scenarios { Reply, TestClient }
+import ./recipe { Criteria }
 import ./scene { admin, checksums, path_of, sign_up, with_server }
 
 with scenarios
@@ -51,5 +52,39 @@ test "a withdrawal that's sent again, even with its key, shows the correction th
 
     _ = scene.withdraw(keeper, 3)
     expect corrected_by(scene.withdraw(second, 1)) == "-"
+  })
+}
+
+// Previews and saves a sample of size 3. Returns its articles and the shortage that both show.
+fn shortage_of(ann: TestClient, terms: [Text], edition: Int? = none) -> (List<Int>, json.Doc) {
+  asked = scene.one_group(size: 3, only: Criteria { terms }, edition: edition)
+  (shown, saved) = (ann.post("/previews", asked), ann.post("/samples", asked))
+  expect shown.json_at("groups") == saved.json_at("groups")
+  (scene.article_ids(saved), json.parse(saved.json_at("groups.0.shortage")))
+}
+
+fn outcome(ann: TestClient, terms: [Text], edition: Int? = none) -> Text {
+  (ids, shortage) = shortage_of(ann, terms, edition)
+  "{ids}, {shortage.at("withdrawn").int()} withdrawn, {shortage.at("excluded").int()} excluded"
+}
+
+test "a shortage blames a withdrawal before `only`, counts a corrected file once, and names its edition" {
+  with_server(() => {
+    (keeper, ann) = (admin(), sign_up("ann"))
+    for at, terms in ["cc0", "closed", "closed"] {
+      _ = scene.upload(keeper, "paper {at + 1}", terms: terms)
+    }
+
+    for id in [2, 3] { _ = scene.withdraw(keeper, id) }
+    expect outcome(ann, ["cc0"]) == "[1], 2 withdrawn, 0 excluded"
+
+    _ = scene.withdraw(keeper, 1)
+    expect scene.upload(keeper, "paper 1", terms: "cc0", corrects: "1").int_at("id") == 7
+    expect outcome(ann, ["cc0"]) == "[7], 2 withdrawn, 0 excluded"
+    expect outcome(ann, []) == "[7], 2 withdrawn, 0 excluded"
+    expect outcome(ann, ["cc0"], edition: 6) == "[], 3 withdrawn, 0 excluded"
+    expect outcome(ann, ["cc0"], edition: 3) == "[1], 0 withdrawn, 2 excluded"
+    expect shortage_of(ann, ["cc0"], edition: 1).1.at("explanation").text()
+      == "2 places are empty. Edition 1 of the corpus has no other articles in this group."
   })
 }

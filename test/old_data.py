@@ -11,6 +11,7 @@ from serving import Client, log_in, start_server
 
 ASKED = dict(title="T", seed="1", journal_cap=1, groups=[dict(name="all", share=1)])
 CITED = "/samples/0664a187e06008f9ec7b1c865fe8c2ef/versions/1"
+SHORT = "/samples/0664a187e063f0059b78181d042179fe/versions/1"
 FINGERPRINT = "5eb74fe15045e99ad4e2eaba9c05d7be4532c0fb61d5d69f3e3d7dc558428974"
 CITATION = f"T. Sample {CITED.split('/')[2]}, version 1, 2027-01-09T11:39:52.405Z. 3 articles, fingerprint {FINGERPRINT}."
 
@@ -45,6 +46,11 @@ def check_journals(keeper):
     ]
 
 
+def check_wording():
+    explanation = Client().send("GET", SHORT)["groups"][0]["shortage"]["explanation"]
+    assert explanation == "2 places are empty. Edition 1 of the corpus has no other articles in this group."
+
+
 def main():
     with tarfile.open(os.path.join(os.path.dirname(__file__), "old_data.tar.gz")) as archive:
         archive.extractall()
@@ -52,6 +58,7 @@ def main():
     try:
         check_roles()
         check_journals(Client(log_in("keeper", "a different password")))
+        check_wording()
     finally:
         server.kill()
         server.wait()
