@@ -89,16 +89,17 @@ def draw(corpus, recipe, held, size, journal_cap, edition):
     # A journal is shown as its first article spelled it, and the older journal comes first in a tie.
     first_of_journal = {it.journal_key: it for it in sorted(corpus, key=lambda it: -it.id)}
     picked = {it.id for _, it in picks}
+    last_with_file = {it.sha256: it.id for it in sorted(corpus, key=lambda it: it.id) if it.id <= edition}
 
     def shortage(group):
         causes, capped = dict(excluded=0, withdrawn=0, same_file=0, over_cap=0), collections.Counter()
         for it in members[group]:
-            if it.id in picked:
+            if it.id in picked or it.id != last_with_file[it.sha256]:
                 continue
-            if not it.meets(only):
-                causes["excluded"] += 1
-            elif it.withdrawn_in <= edition:
+            if it.withdrawn_in <= edition:
                 causes["withdrawn"] += 1
+            elif not it.meets(only):
+                causes["excluded"] += 1
             elif it.sha256 in files:
                 causes["same_file"] += 1
             else:
@@ -167,5 +168,8 @@ def check_version(version, picks, groups):
     assert version["fingerprint"] == sha256("".join(it.sha256 + "\n" for _, it in picks).encode())
     for group in version["groups"]:
         if "shortage" in group:
-            del group["shortage"]["explanation"]
+            shortage = group["shortage"]
+            has_others = any(shortage[cause] for cause in ("withdrawn", "excluded", "same_file", "over_cap"))
+            no_others = f"Edition {version['edition']} of the corpus has no other articles in this group."
+            assert shortage.pop("explanation").endswith(no_others) != has_others
     assert version["groups"] == groups, (version["groups"], groups)
