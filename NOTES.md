@@ -21,6 +21,8 @@ None.
 12. With `refuse` or `trim`, I never get a version with an empty place.
 13. A title has no effect on which articles are drawn, or on their portions.
 14. Once I've replaced the admin's password, the old one gives nobody any power over the corpus.
+15. A shortage counts no file twice.
+16. Every saved sample still opens in a later release, and is cited and repeated as before.
 
 ## Other rules
 - A researcher names groups by any mix of field, language, reuse terms and years, and gives each a

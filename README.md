@@ -123,6 +123,20 @@ sha256sum -c SHA256SUMS
   2,000,000 articles between them, in 400 MB of the server's memory. An article takes about 120
   bytes of that, and each group takes about 100 in each version.
 
+## Shortages
+A group with empty places has a `shortage`, which counts its articles in that edition that aren't in the
+sample. An article isn't counted if a later article in that edition has its file, so no file is counted
+twice. Each other one counts under the first of these that fits:
+
+| Name | The article |
+|-|-|
+| `withdrawn` | Had been withdrawn by that edition |
+| `excluded` | Doesn't meet `only` |
+| `same_file` | Has a file that the sample has under another article |
+| `over_cap` | Is from a journal that has reached the cap |
+
+A version keeps the counts that it was saved with, even if an earlier release counted another way.
+
 ## Keeping a sample balanced
 A version is **full** if it has no empty place. A gap fills its place.
 
@@ -246,6 +260,8 @@ Here a sample's articles include its gaps, and a step is one of those in "How a 
   can be repeated. A separate Python program draws and splits each sample again, through random uploads,
   withdrawals, corrections, earlier editions, raised caps and changes of title. It also checks a
   shortage's other counts, and repeats each sample as above.
+- That a shortage counts no file twice, and that dropping `only` or raising the cap frees the articles
+  that it blames on them.
 - The groups, shortages and portions that a version or a preview shows, and that a citation gives its
   version's fingerprint.
 - A preview's `added_bytes`, and that its reply has the advice that was worked out. The Python program

@@ -3,10 +3,10 @@ import sha256
 import ./article { Article }
 import ./draw { Pick }
 import ./recipe { Recipe }
-import ./state { Articles }
+import ./state { Articles, is_superseded }
 
-// One group's articles. `queue` has those that can be drawn, in order. The rest either don't meet
-// the recipe's `only`, or had been withdrawn.
+// One group's articles. `queue` has those that can be drawn, in order. The rest had been withdrawn,
+// or else don't meet the recipe's `only`. One whose file a later article has is left out.
 pub data Pool { queue: List<Pick> = [], excluded: Int = 0, withdrawn: List<Int> = [] }
 
 // Whether a draw for `group` from `edition` may pick the article with this id.
@@ -83,10 +83,13 @@ pub fn gather(articles: Articles, recipe: Recipe, edition: Int) -> List<Pool> {
     description = article.description
     group = recipe.group_of(description.facets) else continue
     edit pool = pools[group]
-    if not recipe.only.accepts(description.facets) {
+    if article.is_withdrawn_by(edition) {
+      // Only a withdrawn article's file can be uploaded again.
+      if not is_superseded(articles, row.key(), description.sha256, edition) {
+        pool.withdrawn.push(row.key())
+      }
+    } else if not recipe.only.accepts(description.facets) {
       pool.excluded += 1
-    } else if article.is_withdrawn_by(edition) {
-      pool.withdrawn.push(row.key())
     } else {
       journal = description.journal_id
       pool.queue.push(Pick { article: row.key(), sha256: description.sha256, journal, group })

@@ -53,7 +53,7 @@ pub fn Preview.new(
     drawn: draft.outcome.drawn,
     gaps: manifest.count_gaps(articles, draft.picks),
     fingerprint: draft.outcome.fingerprint,
-    groups: group_views(articles, draft.recipe, draft.outcome),
+    groups: group_views(articles, draft.recipe, draft.outcome, draft.extent.edition),
     portions: portions_after(sample, draft),
     added: added.size,
     added_bytes: added.sum(pick => bytes_to_download(articles, pick.article)),

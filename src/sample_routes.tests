@@ -70,7 +70,7 @@ test "a shortage is explained, and no other group takes the empty places" {
         + `2 from journals that have reached the cap, 1 outside the criteria in \"only\", 1 withdrawn."}`
 
     expect ask(ann, 3, edition: 9).text_at("groups.1.shortage.explanation")
-      == "1 place is empty. The corpus has no other articles in this group."
+      == "1 place is empty. Edition 9 of the corpus has no other articles in this group."
   })
 }
 
@@ -313,7 +313,7 @@ test "a long reply isn't stored for its idempotency key, and a repeat still gets
     again = ask_with_long_labels(ann, 1)
     expect again.status() == 201 and again.body == first.body
     expect again.header("x-already-done") == "1"
-    expect scenarios.count_writes_containing("The corpus has no other articles") == 0
+    expect scenarios.count_writes_containing("corpus has no other articles") == 0
   })
 }
 

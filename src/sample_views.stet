@@ -39,14 +39,14 @@ pub data ShortageView {
   explanation: Text,
 }
 
-fn shortage_view(articles: Articles, shortage: Shortage) -> ShortageView {
+fn shortage_view(articles: Articles, shortage: Shortage, edition: Int) -> ShortageView {
   Shortage { empty_places, excluded, withdrawn, same_file, over_cap, .. } = shortage
   capped_journals = shortage.capped_journals.map(capped => JournalView {
     journal: manifest.article_at(articles, capped.journal).description.journal,
     passed_over: capped.passed_over,
   })
 
-  explanation = shortage.sentence()
+  explanation = shortage.sentence(edition)
   ShortageView {
     explanation,
     empty_places,
@@ -106,7 +106,7 @@ pub fn version_view(articles: Articles, id: Str, sample: Sample, number: Int) ->
     drawn: outcome.drawn,
     gaps: manifest.count_gaps(articles, sample.picks[..outcome.drawn]),
     fingerprint: outcome.fingerprint,
-    groups: group_views(articles, sample.recipe, outcome),
+    groups: group_views(articles, sample.recipe, outcome, extent.edition),
     portions: if sample.split is some(split) { portion_views(split, outcome.drawn) } else { none },
   }
 }
@@ -125,11 +125,21 @@ pub proof fn a_citation_never_changes(id: Str, earlier: Sample, later: Sample, n
   claim citation(id, later, number) == citation(id, earlier, number)
 }
 
-pub fn group_views(articles: Articles, recipe: Recipe, outcome: Outcome) -> List<GroupView> {
+pub fn group_views(
+  articles: Articles,
+  recipe: Recipe,
+  outcome: Outcome,
+  edition: Int,
+) -> List<GroupView> {
   List.filled_by(outcome.groups.size, at => {
     GroupOutcome { places, drawn, shortage } = outcome.groups[at]
     name = recipe.groups[at].name
-    GroupView { name, places, drawn, shortage: shortage.map(it => shortage_view(articles, it)) }
+    GroupView {
+      name,
+      places,
+      drawn,
+      shortage: shortage.map(it => shortage_view(articles, it, edition)),
+    }
   })
 }
 

@@ -4,9 +4,11 @@ import ./pool { Pool }
 
 pub data CappedJournal { journal: Int, passed_over: Int }
 
-// The other counts cover every article of the group in that edition which isn't in the sample.
-// - `excluded` didn't meet the sample's `only`.
+// The other counts cover every article of the group in that edition which isn't in the sample,
+// unless a later article in that edition has its file. Each counts under the first of these that
+// fits.
 // - `withdrawn` had been withdrawn.
+// - `excluded` didn't meet the sample's `only`.
 // - `same_file` have a file that the sample already has, under another article.
 // - `over_cap` are from journals that had reached the cap, and `capped_journals` has the largest.
 pub data Shortage {
@@ -51,7 +53,7 @@ pub fn explain(pool: Pool, drawn: Drawn, empty_places: Int) -> Shortage {
   }
 }
 
-pub fn Shortage.sentence(self) -> Text {
+pub fn Shortage.sentence(self, edition: Int) -> Text {
   causes = [
     (@over_cap, "from journals that have reached the cap"),
     (@excluded, "outside the criteria in \"only\""),
@@ -62,7 +64,7 @@ pub fn Shortage.sentence(self) -> Text {
   found = causes.filter(((count, _)) => count > 0).map(((count, cause)) => "{count} {cause}")
   empty = @empty_places.with_noun("place is", "places are")
   if found.is_empty() {
-    return "{empty} empty. The corpus has no other articles in this group."
+    return "{empty} empty. Edition {edition} of the corpus has no other articles in this group."
   }
 
   "{empty} empty. This group's other articles can't be drawn: {found.join(", ")}."

@@ -13,7 +13,7 @@ test "each article that's left out is counted once, and the largest journals are
   shortage = explain(Pool { queue, excluded: 4, withdrawn: [2, 7] }, Drawn([kept, gap]), 3)
   expect shortage.capped_journals.map(it => (it.journal, it.passed_over))
     == [(9, 2), (4, 1), (5, 1), (6, 1), (7, 1)]
-  expect shortage.sentence()
+  expect shortage.sentence(edition: 20)
     == "3 places are empty. This group's other articles can't be drawn: "
       + "7 from journals that have reached the cap, 4 outside the criteria in \"only\", 1 withdrawn, "
       + "1 identical to a file in the sample."

@@ -53,6 +53,13 @@ pub fn latest_withdrawn(articles: Articles, sha256: Text) -> Int? {
   articles.all_with_key(it => it.withdrawn_file, sha256).keys().max()
 }
 
+// Whether an article that came after this one, and is in `edition`, has its file.
+pub fn is_superseded(articles: Articles, id: Int, sha256: Text, edition: Int) -> Bool {
+  available = articles.all_with_key(it => it.available_file, sha256).after(id).through(edition)
+  withdrawn = articles.all_with_key(it => it.withdrawn_file, sha256).after(id).through(edition)
+  available.count() + withdrawn.count() > 0
+}
+
 pub data JournalIndexes { loose: store.Index<Text> }
 
 pub JournalIndexes is store.Indexes<Text, Int> {
