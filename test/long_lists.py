@@ -17,7 +17,7 @@ DISTINCT = [f"z{n}" for n in range(10_000)]
 def upload_range(token, numbers):
     client = Client(token)
     for n in numbers:
-        client.upload(b"paper %d" % n, title="T", journal="J", field=f"f{n}", year=2020, language="en", terms="cc0")
+        client.upload(b"paper %d" % n, title="T", journal="J", field=f"f{n % 2 * n}", year=2020, language="en", terms="cc0")
 
 
 def asking(only={}, criteria=[{}]):
@@ -55,6 +55,24 @@ def check_languages(client):
             assert (group["drawn"], group["shortage"]["excluded"]) == (0, 0)
 
 
+def check_every_shape(client):
+    """Pads each kind of list with labels that no article has, wherever a recipe can have them."""
+    for part, wanted in ("fields", "f0"), ("languages", "en"), ("terms", "cc0"):
+        for groups, padded in (1, "only"), (1, 1), (2, 2), (200, 1), (200, 200):
+            lists = [[f"y{n}"] for n in range(groups - 1)] + [[wanted]]
+            short = asking({part: [wanted]}, [{part: it} for it in lists])
+            if padded == "only":
+                long = dict(short, only={part: DISTINCT + [wanted]})
+            else:
+                padding = [DISTINCT[n:9_000:padded] for n in range(padded)] + [[]] * (groups - padded)
+                long = asking({part: [wanted]}, [{part: more + it} for more, it in zip(padding, lists)])
+
+            name = f"{part} padded in {padded}, with {groups} groups"
+            compare(client, name, ("/previews", short), ("/previews", long))
+            saved = (client.send("POST", "/samples", it)["sample"] for it in (short, long))
+            compare(client, f"{name}, enlarged", *((f"/samples/{it}/previews", dict(size=300)) for it in saved))
+
+
 def main():
     server = start_server()
     try:
@@ -63,6 +81,7 @@ def main():
             list(pool.map(lambda first: upload_range(token, range(first, ARTICLES, 16)), range(16)))
         client = Client(token)
         check_languages(client)
+        check_every_shape(client)
     finally:
         server.kill()
         server.wait()
