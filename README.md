@@ -280,6 +280,7 @@ Here a sample's articles include its gaps, and a step is one of those in "How a 
   including any that's added later.
 - That valid requests succeed, and that a withdrawal marks the article and deletes its file.
 - Requests that overlap, and what survives a crash or a full disk.
+- That a long list in `only` or in a group adds little to the time of a draw or a preview.
 - That members take turns, and that a sample's id stays out of the log.
 - A portion's size. In the tests it's within 2 of its exact share, and within 3 in each group. That
   isn't a bound: with very uneven shares, one can be a little over 2 away.
@@ -287,4 +288,4 @@ Here a sample's articles include its gaps, and a step is one of those in "How a 
 Descriptions and samples are kept in memory, and files on disk. On four cores, 500,000 articles took
 about 400 MB, and drawing the largest sample from them took under 2 seconds and 200 MB more. The
 largest preview took about twice as long as the draw.
-slow/largest_sample.sh makes a run like that.
+slow/largest_sample.sh makes a run like that, and slow/long_lists.sh times long lists on a large corpus.

@@ -2,6 +2,7 @@
 import sha256
 import ./article { Article }
 import ./draw { Pick }
+import ./matcher { Matcher }
 import ./recipe { Recipe }
 import ./state { Articles, is_superseded }
 
@@ -60,6 +61,7 @@ pub fn gather(articles: Articles, recipe: Recipe, edition: Int) -> List<Pool> {
 
   claim every pool in result { is_ranked(pool.queue, recipe.seed) }
 
+  (groups, only) = (recipe.group_matcher(), Matcher([recipe.only]))
   var pools = List.filled(recipe.groups.size, Pool {})
   for row in articles.all().through(edition) {
     invariant every group, pool in pools {
@@ -81,14 +83,14 @@ pub fn gather(articles: Articles, recipe: Recipe, edition: Int) -> List<Pool> {
 
     article = row.value()
     description = article.description
-    group = recipe.group_of(description.facets) else continue
+    group = groups.first_met(description.facets) else continue
     edit pool = pools[group]
     if article.is_withdrawn_by(edition) {
       // Only a withdrawn article's file can be uploaded again.
       if not is_superseded(articles, row.key(), description.sha256, edition) {
         pool.withdrawn.push(row.key())
       }
-    } else if not recipe.only.accepts(description.facets) {
+    } else if only.first_met(description.facets) is none {
       pool.excluded += 1
     } else {
       journal = description.journal_id

@@ -2,6 +2,7 @@
 import json { Json }
 import ./apportion { Share }
 import ./article { Facets, Label, Year, label_key }
+import ./matcher { Matcher }
 
 // An article has to meet every part. An empty list accepts anything.
 pub data Criteria is Json {
@@ -12,38 +13,15 @@ pub data Criteria is Json {
   to_year: Year = 9_999,
 } where from_year <= to_year, "from_year can't be after to_year"
 
-pub fn Criteria.accepts(self, facets: Facets) -> Bool {
-  // Other claims call this, so only this claim would notice a mistake in it.
-  claim result
-    == (@from_year <= facets.year
-      and facets.year <= @to_year
-      and (@fields.size == 0 or @fields.has(facets.field))
-      and (@languages.size == 0 or @languages.has(facets.language))
-      and (@terms.size == 0 or @terms.has(facets.terms)))
-
+// Code asks a `Matcher`, since this would search each list for each article.
+pub spec fn Criteria.accepts(self, facets: Facets) -> Bool {
   @from_year <= facets.year <= @to_year
     and allows(@fields, facets.field)
     and allows(@languages, facets.language)
     and allows(@terms, facets.terms)
 }
 
-fn allows(choices: [Text], label: Text) -> Bool { choices.is_empty() or choices.has(label) }
-
-// Returns whether an article could meet both.
-fn Criteria.overlaps(self, other: Criteria) -> Bool {
-  claim every facets: Facets {
-    if @accepts(facets) and other.accepts(facets) { result }
-  }
-
-  max(@from_year, other.from_year) <= min(@to_year, other.to_year)
-    and share_a_choice(@fields, other.fields)
-    and share_a_choice(@languages, other.languages)
-    and share_a_choice(@terms, other.terms)
-}
-
-fn share_a_choice(first: [Text], second: [Text]) -> Bool {
-  first.is_empty() or second.is_empty() or first.any(label => second.has(label))
-}
+pub spec fn allows(choices: [Text], label: Text) -> Bool { choices.size == 0 or choices.has(label) }
 
 fn Criteria.with_label_keys(self) -> Criteria {
   Criteria {
@@ -85,10 +63,12 @@ pub fn Recipe.new(seed: Label, only: Criteria, asked: Groups) -> Recipe {
   recipe = Recipe { seed, only: only.with_label_keys(), groups }
   if json.encode(recipe).size > max_json_bytes { fail RecipeError.too_long }
 
+  by_group = recipe.group_matcher()
   for second, group in groups {
+    overlaps = by_group.overlapping(group.criteria)
     for first in 0..second {
       if groups[first].name == group.name { fail RecipeError.same_name(first, second) }
-      if groups[first].criteria.overlaps(group.criteria) { fail RecipeError.overlap(first, second) }
+      if overlaps[first] { fail RecipeError.overlap(first, second) }
     }
   }
 
@@ -101,6 +81,4 @@ pub fn Recipe.shares(self) -> List<Share> {
   @groups.map(group => group.share)
 }
 
-pub fn Recipe.group_of(self, facets: Facets) -> Int? {
-  @groups.find_where(group => group.criteria.accepts(facets))
-}
+pub fn Recipe.group_matcher(self) -> Matcher { Matcher(@groups.map(group => group.criteria)) }

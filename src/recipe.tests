@@ -1,8 +1,10 @@
 const paper = Facets { field: "biology", year: 2020, language: "en", terms: "cc-by" }
 
+fn accepts_paper(criteria: Criteria) -> Bool { Matcher([criteria]).first_met(paper) is not none }
+
 test "an article has to meet every part of the criteria" {
-  expect Criteria {}.accepts(paper)
-  expect Criteria { fields: ["history", "biology"], from_year: 2020, to_year: 2020 }.accepts(paper)
+  expect accepts_paper(Criteria {})
+  expect accepts_paper(Criteria { fields: ["history", "biology"], from_year: 2020, to_year: 2020 })
   refusing = each(
     Criteria { fields: ["history"] },
     Criteria { fields: ["biology"], languages: ["fr"] },
@@ -11,7 +13,7 @@ test "an article has to meet every part of the criteria" {
     Criteria { to_year: 2019 },
   )
 
-  expect not refusing.accepts(paper)
+  expect not accepts_paper(refusing)
 }
 
 fn recipe_of(first: Criteria, second: Criteria, second_name: Label = "b") -> Recipe {
@@ -30,7 +32,7 @@ test "groups that differ in any one part are accepted" {
     (Criteria { to_year: 2019 }, Criteria { from_year: 2020 }),
   )
 
-  expect recipe_of(first, second).group_of(paper) == 1
+  expect recipe_of(first, second).group_matcher().first_met(paper) == 1
 }
 
 test "groups that could share an article, or that share a name, are refused" {
