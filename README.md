@@ -25,6 +25,9 @@ So if the password leaks, restart with another.
 - An unacceptable password, or the name of a member who isn't an admin, changes nothing, and logs a
   warning. **The old password then still works,** so check the log.
 
+A file that's lost or damaged on disk can't simply be uploaded again. It needs a backup, or else a
+withdrawal and a correction, which leaves a gap in the samples that have it.
+
 If you run a public server:
 - Limit who can reach `/join`, since accounts can fill the memory for good.
 - Put a buffering proxy in front, since readers who stall can make others get 503.
@@ -107,7 +110,9 @@ sha256sum -c SHA256SUMS
   saved keep their journals, even two that would now be one.
 - A title is one line of 1 to 1,000 characters. A new one shows at once in the sample and in its owner's
   list, and later versions are cited under it. A version that's already saved keeps its citation.
-- `only` and `criteria` take `fields`, `languages`, `terms`, `from_year` and `to_year`.
+- `only` and `criteria` take `fields`, `languages`, `terms`, `from_year` and `to_year`. An empty list,
+  such as `"terms": []`, accepts everything. A label that matches no article gets no warning, so check
+  its spelling against `GET /corpus`.
 - A manifest or its checksums can be narrowed to `?portion=NAME`, or to what was added `?since=N`.
 - The lists of articles and of samples, and a manifest, come in pages. Pass a reply's `next` as
   `?from=`, and up to 1,000 as `?limit=`. In the lists of articles and of samples, a `from` that isn't
