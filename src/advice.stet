@@ -95,11 +95,7 @@ fn places_filled_by(picks: [Pick], order: [Int], groups: Size) -> Size {
   claim every size in 0..=order.size { fills(picks, order[..size]) == (size <= result) }
 
   var left = List.filled(groups, 0)
-  for done, pick in picks {
-    invariant every g in 0..groups { left[g] == draw.in_group(picks[..done], g) }
-
-    left[pick.group] += 1
-  }
+  for pick in picks { left[pick.group] += 1 }
 
   for place, group in order {
     invariant every g in 0..groups {
