@@ -1,7 +1,9 @@
 # Notes
 
 ## Open questions about the spec
-None.
+- A new `ADMIN_NAME` leaves the former admin their password and sessions, so that they keep their
+  samples. If that password had leaked and the new admin appoints them, the thief is a curator too.
+  README.md warns of it. Should such an appointment be refused?
 
 ## Rules that must always hold
 1. An enlarged sample contains the smaller one, in the same order. What I cited never changes, so
