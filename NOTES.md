@@ -1,10 +1,5 @@
 # Notes
 
-## Open questions about the spec
-- A new `ADMIN_NAME` leaves the former admin their password and sessions, so that they keep their
-  samples. If that password had leaked and the new admin appoints them, the thief is a curator too.
-  README.md warns of it. Should such an appointment be refused?
-
 ## Rules that must always hold
 1. An enlarged sample contains the smaller one, in the same order. What I cited never changes, so
    a version is always cited under the title that the sample had when it was saved.

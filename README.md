@@ -17,7 +17,8 @@ At each start, before any request is served, `ADMIN_NAME` and `ADMIN_PASSWORD` s
 So if the password leaks, restart with another.
 - A different password replaces the admin's, and ends their sessions.
 - A new name makes an admin, and any other becomes a researcher. That account keeps its password, so
-  don't appoint it as a curator if the password has leaked.
+  don't appoint it as a curator if the password has leaked. To shut the old password out, replace it
+  in one restart, and change the name in the next.
 - When either happens, every curator becomes a researcher too, since a thief may have appointed them.
   The log says so. Everyone keeps their samples.
 - Unchanged or absent settings change nothing. On data from a release before these rules, the first
