@@ -1,20 +1,12 @@
 import json
-import server/scenarios { Reply, TestClient, anonymous, as_user, checkpoint, start }
+import server/scenarios { TestClient, anonymous, checkpoint, start }
 import ./main
-import ./scene { admin, sign_up, with_server }
+import ./scene { admin, log_in, sign_up, try_login, with_server }
 
 with scenarios
 
 // An empty setting is an absent one.
 fn restart(name: Str, password: Str) { start(["ADMIN_NAME={name}", "ADMIN_PASSWORD={password}"]) }
-
-fn try_login(name: Str, password: Str) -> Reply {
-  anonymous().post("/login", json.object().put("name", name).put("password", password).finish())
-}
-
-fn logged_in(name: Str, password: Str) -> TestClient {
-  as_user(name).with_login(try_login(name, password))
-}
 
 // Keeper uploads three files and appoints Cara. The steps get each of them, with the id of a sample
 // of size 1 that they've saved.
@@ -33,9 +25,9 @@ fn with_keeper_and_cara(steps: fn((TestClient, Text), (TestClient, Text))) {
 test "unchanged or absent settings change nothing" {
   with_keeper_and_cara(((keeper, _), (cara, _)) => {
     for at, (name, password) in [
-      ("keeper", "keeper password"),
+      ("keeper", "a long password"),
       ("", ""),
-      ("KEEPER", "keeper password"),
+      ("KEEPER", "a long password"),
       ("keeper", ""),
       ("", "a different password"),
     ] {
@@ -50,7 +42,7 @@ test "a different password replaces the admin's, ends their sessions and dismiss
   with_keeper_and_cara(((thief, keepers_sample), (cara, caras_sample)) => {
     since = checkpoint()
     restart("keeper", "a different password")
-    expect try_login("keeper", "keeper password").status() == 401
+    expect try_login("keeper", "a long password").status() == 401
     expect thief.get("/corpus").status() == 401
     expect since.was_logged("every curator is now a researcher")
 
@@ -58,7 +50,7 @@ test "a different password replaces the admin's, ends their sessions and dismiss
     expect scene.upload(cara, "paper 4").status() == 403
     expect scene.withdraw(cara, 1).status() == 403
 
-    keeper = logged_in("keeper", "a different password")
+    keeper = log_in("keeper", "a different password")
     expect scene.enlarge(keeper, keepers_sample, 2).status() == 201
     expect keeper.put("/curators/cara", "").status() == 204
     expect scene.upload(cara, "paper 4").status() == 201
@@ -70,8 +62,8 @@ test "a different password replaces the admin's, ends their sessions and dismiss
 test "a new name makes the one admin, but a member's name or a bad password changes nothing" {
   with_keeper_and_cara(((keeper, keepers_sample), (cara, _)) => {
     _ = sign_up("bo")
-    restart("second", "keeper password")
-    second = logged_in("second", "keeper password")
+    restart("second", "a long password")
+    second = log_in("second", "a long password")
     expect scene.upload(keeper, "paper 4").status() == 403
     expect scene.withdraw(keeper, 1).status() == 403
     expect keeper.put("/curators/bo", "").status() == 403
@@ -80,11 +72,11 @@ test "a new name makes the one admin, but a member's name or a bad password chan
     expect scene.upload(second, "paper 4").status() == 201
     expect second.put("/curators/bo", "").status() == 204
 
-    bo = scene.log_in("bo")
+    bo = log_in("bo")
     refused: List<(Text, Text)> = [
-      ("cara", "keeper password"),
+      ("cara", "a long password"),
       ("bo", "a different password"),
-      ("keeper", "keeper password"),
+      ("keeper", "a long password"),
       ("second", "short"),
       ("second", "iloveyou"),
       ("second", "a line break\n"),
@@ -99,7 +91,7 @@ test "a new name makes the one admin, but a member's name or a bad password chan
       since = checkpoint()
       restart(name, password)
       expect since.was_logged("WARNING: ADMIN_NAME and ADMIN_PASSWORD changed nothing")
-      expect try_login("second", "keeper password").status() == 200
+      expect try_login("second", "a long password").status() == 200
       expect scene.upload(bo, "bo's {at}").status() == 201
       expect second.put("/curators/bo", "").status() == 204
       expect scene.upload(cara, "cara's {at}").status() == 403
@@ -109,7 +101,7 @@ test "a new name makes the one admin, but a member's name or a bad password chan
 }
 
 test "a server with no accounts doesn't start with settings that can't make its admin" {
-  (name, password) = each(("keeper", "short"), ("keeper", ""), (" keeper", "keeper password"))
+  (name, password) = each(("keeper", "short"), ("keeper", ""), (" keeper", "a long password"))
   settings = ["ADMIN_NAME={name}", "ADMIN_PASSWORD={password}", "PORT=8090", "DATA=data"]
   scenarios.run(main.main, autostart: false, settings: settings.map(it => it[..]), () => {
     expect scenarios.run_command("").exit_code == 2
@@ -145,7 +137,7 @@ data Account { password: Password, power: Power, client: TestClient }
 data Model { accounts: Map<Name, Account> = Map(), ended: List<TestClient> = [] }
 
 fn Model.add(edit self, name: Name, password: Password, power: Power) {
-  @accounts[name] = Account { password, power, client: logged_in(name.name, password.typed()) }
+  @accounts[name] = Account { password, power, client: log_in(name.name, password.typed()) }
 }
 
 fn Model.take_step(edit self, step: Step) {
@@ -209,6 +201,6 @@ test "whatever fails as the password is replaced, the server doesn't serve the o
 
     expect not early.any(reply => reply.end is :status(200))
     expect scene.withdraw(thief, 1).status() == 401 and scene.withdraw(cara, 2).status() == 403
-    expect logged_in("keeper", "a different password").get("/corpus").int_at("withdrawn") == 0
+    expect log_in("keeper", "a different password").get("/corpus").int_at("withdrawn") == 0
   })
 }

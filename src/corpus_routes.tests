@@ -1,6 +1,6 @@
 import tasks
 import server/scenarios { anonymous, becomes_true, count_files_containing, kill, start }
-import ./scene { admin, sign_up, with_server }
+import ./scene { admin, refusal, sign_up, with_key, with_server }
 
 with scenarios
 
@@ -137,11 +137,9 @@ test "running a bulk upload again doesn't bring back a withdrawn file, even afte
     }
 
     expect ann.get("/corpus").int_at("edition") == 5
-    expect scene.draw_four(ann).int_at("drawn") == 3
+    expect scene.ask_one_group(ann, 4).int_at("drawn") == 3
   })
 }
-
-fn refusal(reply: scenarios.Reply) -> Text { "{reply.status()} {reply.text_at("error")}" }
 
 test "a correction has to name the latest withdrawn article that had its file" {
   with_server(() => {
@@ -196,7 +194,7 @@ test "a refusal gives the whole reason for the withdrawal, just as it was writte
 test "a refused upload leaves no file behind, and doesn't use up its idempotency key" {
   with_server(() => {
     keeper = admin()
-    keyed = keeper.with_header("idempotency-key", "k")
+    keyed = with_key(keeper, "k")
     query = "/articles?title=T&journal=J&field=F&year=2020&language=en&terms=cc0"
     _ = keeper.call_with_bytes("POST", query, "forged results")
     _ = scene.withdraw(keeper, 1)

@@ -1,7 +1,7 @@
 import json
 import server/scenarios { Reply, TestClient }
 import ./recipe { Criteria }
-import ./scene { admin, checksums, path_of, sign_up, with_server }
+import ./scene { admin, checksums, path_of, sign_up, with_key, with_server }
 
 with scenarios
 
@@ -16,7 +16,7 @@ test "a gap names the article that has its file now, and stays a gap" {
   with_server(() => {
     (keeper, ann) = (admin(), sign_up("ann"))
     scene.stock(keeper, 1, 3, "biology")
-    saved = ann.post("/samples", scene.one_group(size: 3))
+    saved = scene.ask_one_group(ann, 3)
     expect corrected_by(scene.withdraw(keeper, 2)) == "-"
     listed = checksums(saved)
 
@@ -40,8 +40,7 @@ test "a gap names the article that has its file now, and stays a gap" {
 test "a withdrawal that's sent again, even with its key, shows the correction that there is now" {
   with_server(() => {
     keeper = admin()
-    (first, second) =
-      (keeper.with_header("idempotency-key", "1"), keeper.with_header("idempotency-key", "2"))
+    (first, second) = (with_key(keeper, "1"), with_key(keeper, "2"))
     _ = scene.upload(keeper, "abc")
     expect corrected_by(scene.withdraw(first, 1)) == "-"
 

@@ -4,22 +4,20 @@ import tasks
 import server/access_test { Customer }
 import server/request_search
 import server/scenarios { Reply, TestClient }
-import ./scene { admin, ask, checksums, sign_up, stock, with_server }
+import ./scene { admin, ask, checksums, sign_up, stock, with_key, with_server }
 
 with scenarios
-
-fn keyed(client: TestClient, key: Str) -> TestClient { client.with_header("idempotency-key", key) }
 
 test "whatever fails, an upload and a withdrawal are each saved once, with the whole file" {
   set_time_limit(120s)
   with_server(() => {
     keeper = admin()
     stock(keeper, 1, 1, "biology")
-    tried = simulate(() => [scene.upload(keyed(keeper, "up"), "abc"), scene.withdraw(keeper, 1)])
+    tried = simulate(() => [scene.upload(with_key(keeper, "up"), "abc"), scene.withdraw(keeper, 1)])
     if tried[0].end is :status(201) { expect keeper.get("/files/2.pdf").body == "abc" }
     if tried[1].end is :status(200) { expect keeper.get("/files/1.pdf").status() == 410 }
 
-    saved = scene.upload(keyed(keeper, "up"), "abc")
+    saved = scene.upload(with_key(keeper, "up"), "abc")
     expect keeper.get("/files/{saved.text_at("file")}").body == "abc"
     expect scene.withdraw(keeper, 1).status() == 200
     expect keeper.get("/corpus").int_at("edition") == 3
@@ -47,8 +45,8 @@ test "whatever fails, a sample that was acknowledged is kept, and a retry saves 
 
 fn change_samples(owner: TestClient, id: Str, step: Int) -> Reply {
   match step {
-    0 => ask(keyed(owner, "ask"), 2)
-    1 => scene.enlarge(keyed(owner, "enlarge"), id, 6)
+    0 => ask(with_key(owner, "ask"), 2)
+    1 => scene.enlarge(with_key(owner, "enlarge"), id, 6)
     else => scene.split_in_two(owner, id)
   }
 }
@@ -61,10 +59,10 @@ fn write_everything(keeper: TestClient, ann: TestClient, id: Str, round: Int) ->
     keeper.delete("/curators/cy"),
     scene.upload(keeper, "abc"),
     scene.withdraw(keeper, 1),
-    ask(keyed(ann, "ask"), 2),
-    scene.enlarge(keyed(ann, "enlarge-{round}"), id, 6),
-    scene.split_in_two(keyed(ann, "split-{round}"), id),
-    scene.retitle(keyed(ann, "title-{round}"), id, "é".repeat(1_000)),
+    ask(with_key(ann, "ask"), 2),
+    scene.enlarge(with_key(ann, "enlarge-{round}"), id, 6),
+    scene.split_in_two(with_key(ann, "split-{round}"), id),
+    scene.retitle(with_key(ann, "title-{round}"), id, "é".repeat(1_000)),
   ]
 
   replies.map(reply => reply.status())

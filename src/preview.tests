@@ -1,7 +1,7 @@
 import json
 import tasks
 import server/scenarios { Reply, TestClient, anonymous }
-import ./scene { admin, sign_up, with_server }
+import ./scene { admin, refusal, sign_up, with_key, with_server }
 
 with scenarios
 
@@ -38,8 +38,6 @@ fn values(reply: Reply, names: Str) -> Text {
   body = json.parse(reply.body)
   names.words().map(name => body.root().get(name).map(it => it.json()) else "-").join(" ")
 }
-
-fn refusal(reply: Reply) -> Text { "{reply.status()} {reply.text_at("error")}" }
 
 fn has_fingerprint(reply: Reply, start: Str) -> Bool {
   reply.text_at("fingerprint").starts_with(start)
@@ -192,7 +190,7 @@ test "a member who has used their quota can still preview" {
 test "a preview is worked out afresh, stores nothing and leaves its idempotency key unused" {
   with_ten_articles((keeper, ann) => {
     path = split_sample_of_five(ann)
-    keyed = ann.with_header("idempotency-key", "k")
+    keyed = with_key(ann, "k")
     for (target, body) in [("/previews", halves(8, 2)), ("{path}/previews", extent(8, 2))] {
       before = keyed.post(target, body).int_at("edition")
       _ = scene.upload(keeper, target, "law")
@@ -255,8 +253,7 @@ test "a new sample that would be short is refused or trimmed, as it asks" {
     saved = ann.post("/samples", halves(8, 2, trim))
     expect saved.status() == 201 and values(saved, in_both) == values(shown, in_both)
     expect has_fingerprint(saved, "a5f74a24") and ann.get("/samples").int_at("samples.size") == 1
-    listed = ann.get("{scene.path_of(saved)}/manifest")
-    expect List.filled_by(5, at => listed.int_at("entries.{at}.article.id")) == [3, 9, 2, 7, 5]
+    expect scene.article_ids(saved) == [3, 9, 2, 7, 5]
 
     // It's just what asking for that size would have saved, and the next request may be short.
     expect values(ann.post("/samples", halves(5, 2)), in_both) == values(saved, in_both)
@@ -315,7 +312,7 @@ test "a sample with empty places is only trimmed to a size that fills them" {
 test "a save that's sent again shows its first version, though it would now be trimmed differently" {
   with_ten_articles((keeper, ann) => {
     for id in [9, 8] { _ = scene.withdraw(keeper, id) }
-    (keyed, body) = (ann.with_header("idempotency-key", "k"), halves(8, 2, trim))
+    (keyed, body) = (with_key(ann, "k"), halves(8, 2, trim))
     first = keyed.post("/samples", body)
     expect first.int_at("size") == 5 and has_fingerprint(first, "066543bf")
 
@@ -334,8 +331,7 @@ test "a save that's sent again shows its first version, though it would now be t
 test "a save that's sent again shows its first version, though it would now be refused" {
   with_ten_articles((keeper, ann) => {
     if_short = each(refuse, trim)
-    (new, larger) =
-      (ann.with_header("idempotency-key", "a"), ann.with_header("idempotency-key", "b"))
+    (new, larger) = (with_key(ann, "a"), with_key(ann, "b"))
 
     // A refusal doesn't use up the key.
     expect refusal(new.post("/samples", halves(8, 2, refuse))) == "409 would_be_short"

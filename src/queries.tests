@@ -1,14 +1,7 @@
-import server/scenarios { Reply, anonymous }
-import ./scene { admin, sign_up, with_server }
+import server/scenarios { anonymous }
+import ./scene { admin, refused_name, sign_up, with_server }
 
 with scenarios
-
-// The name that a reply refuses, or else its status.
-fn refused_name(reply: Reply) -> Text {
-  if reply.status() != 400 { return "status {reply.status()}" }
-  expect reply.text_at("error") == "bad_request"
-  reply.text_at("field")
-}
 
 test "a misspelled name in a list's query is refused" {
   with_server(() => {

@@ -1,7 +1,7 @@
 import tasks
 import server/scenarios { TestClient, anonymous }
 import ./made_up
-import ./scene { admin, ask, checksums, sign_up, stock, with_server }
+import ./scene { admin, article_ids, ask, checksums, sign_up, stock, with_key, with_server }
 
 with scenarios
 
@@ -116,15 +116,6 @@ test "an enlargement fills empty places from new uploads or a higher cap, but ne
   })
 }
 
-// The ids of the articles that a version added, in order of id.
-fn added_by(version: scenarios.Reply) -> List<Int> {
-  listed =
-    anonymous().get("{scene.path_of(version)}/manifest?since={version.int_at("version") - 1}")
-  List
-    .filled_by(listed.int_at("entries.size"), at => listed.int_at("entries.{at}.article.id"))
-    .sorted()
-}
-
 test "an enlargement that names an earlier edition draws just what that edition had" {
   with_server(() => {
     (keeper, ann) = (admin(), sign_up("ann"))
@@ -137,13 +128,13 @@ test "an enlargement that names an earlier edition draws just what that edition 
     stock(keeper, 8, 8, "biology")
 
     second = scene.enlarge(ann, id, 9, edition: 4)
-    expect second.int_at("edition") == 4 and added_by(second) == [2, 3]
+    expect second.int_at("edition") == 4 and article_ids(second, "since=1").sorted() == [2, 3]
     expect second.int_at("drawn") == 3 and second.int_at("gaps") == 2
     expect second.int_at("groups.0.shortage.withdrawn") == 1
 
     expect scene.enlarge(ann, id, 9, edition: 7).text_at("error") == "nothing_to_add"
     expect scene.enlarge(ann, id, 9, edition: 9).text_at("error") == "no_such_edition"
-    expect added_by(scene.enlarge(ann, id, 9)) == [8]
+    expect article_ids(scene.enlarge(ann, id, 9), "since=2") == [8]
   })
 }
 
@@ -217,7 +208,7 @@ test "only its owner enlarges a sample, and it never shrinks" {
     expect scene.enlarge(ann, id, 3).text_at("error") == "cannot_shrink"
     expect scene.enlarge(ann, id, 5, journal_cap: 1).text_at("error") == "cannot_shrink"
 
-    keyed = ann.with_header("idempotency-key", "k")
+    keyed = with_key(ann, "k")
     second = scene.enlarge(keyed, id, 5)
     for size in 6..=103 { expect scene.enlarge(ann, id, size).status() == 201 }
     expect scene.enlarge(ann, id, 104).text_at("error") == "too_many_versions"
@@ -307,7 +298,7 @@ test "splitting a sample the same way again doesn't write it again" {
 
 test "a long reply isn't stored for its idempotency key, and a repeat still gets all of it" {
   with_server(() => {
-    ann = sign_up("ann").with_header("idempotency-key", "k")
+    ann = with_key(sign_up("ann"), "k")
     first = ask_with_long_labels(ann, 1)
     expect first.status() == 201 and first.body.size > 5_000
     again = ask_with_long_labels(ann, 1)
@@ -321,7 +312,7 @@ test "a repeat shows its own version, with the gaps that it has now" {
   with_server(() => {
     (keeper, ann) = (admin(), sign_up("ann"))
     stock(keeper, 1, 1, "biology")
-    keyed = ann.with_header("idempotency-key", "k")
+    keyed = with_key(ann, "k")
     first = ask(keyed, 3)
     expect scene.enlarge(ann, first.text_at("sample"), 6).status() == 201
     expect scene.withdraw(keeper, 1).status() == 200

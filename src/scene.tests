@@ -6,19 +6,47 @@ import ./recipe { Criteria, Group }
 import ./split { Portion }
 
 pub fn with_server(scene: fn()) {
-  scenarios.run(main.main, settings: ["ADMIN_NAME=keeper", "ADMIN_PASSWORD=keeper password"], scene)
+  scenarios.run(main.main, settings: ["ADMIN_NAME=keeper", "ADMIN_PASSWORD=a long password"], scene)
+}
+
+// Uploads "paper 1" to "paper 6", all in one journal.
+pub fn with_six_papers(steps: fn()) {
+  with_server(() => {
+    keeper = admin()
+    for n in 1..=6 { expect upload(keeper, "paper {n}").int_at("id") == n }
+    steps()
+  })
 }
 
 pub fn sign_up(name: Str) -> TestClient {
   as_user(name).with_login(anonymous().post("/join", "name={name}&password={name}+password", :form))
 }
 
-pub fn log_in(name: Str) -> TestClient {
-  as_user(name)
-    .with_login(anonymous().post("/login", "name={name}&password={name}+password", :form))
+pub fn try_login(name: Str, password: Str) -> Reply {
+  anonymous().post("/login", "name={name}&password={password.percent_encode()}", :form)
 }
 
-pub fn admin() -> TestClient { log_in("keeper") }
+// The default password is the one that `sign_up` chose.
+pub fn log_in(name: Str, password: Str? = none) -> TestClient {
+  as_user(name).with_login(try_login(name, password else "{name} password"))
+}
+
+pub fn admin() -> TestClient { log_in("keeper", "a long password") }
+
+// The same client, which now sends this idempotency key with each request.
+pub fn with_key(client: TestClient, key: Str) -> TestClient {
+  client.with_header("idempotency-key", key)
+}
+
+// A reply's status and error code, such as "409 duplicate_file".
+pub fn refusal(reply: Reply) -> Text { "{reply.status()} {reply.text_at("error")}" }
+
+// The name that a reply refuses, or else its status.
+pub fn refused_name(reply: Reply) -> Text {
+  if reply.status() != 400 { return "status {reply.status()}" }
+  expect reply.text_at("error") == "bad_request"
+  reply.text_at("field")
+}
 
 // Uploads `contents` as an article, which is also its title.
 pub fn upload(
@@ -84,9 +112,10 @@ pub fn one_group(
   journal_cap: Int = 9,
   only: Criteria = Criteria {},
   edition: Int? = none,
+  title: Str = "T",
 ) -> Text {
   var body = json.object()
-    .put("title", "T")
+    .put("title", title)
     .put("seed", "1")
     .put("size", size)
     .put("journal_cap", journal_cap)
@@ -94,6 +123,10 @@ pub fn one_group(
     .put("groups", [Group { name: "all", share: 1 }])
   if edition is some(number) { body = body.put("edition", number) }
   body.finish()
+}
+
+pub fn ask_one_group(researcher: TestClient, size: Int, title: Str = "T") -> Reply {
+  researcher.post("/samples", one_group(size, title: title))
 }
 
 // The path of the version that a reply shows.
@@ -120,8 +153,8 @@ pub fn checksums(version: Reply, query: Str = "") -> Text {
 }
 
 // The ids of the articles in the version that a reply shows, in order.
-pub fn article_ids(version: Reply) -> List<Int> {
-  listed = anonymous().get("{path_of(version)}/manifest")
+pub fn article_ids(version: Reply, query: Str = "") -> List<Int> {
+  listed = anonymous().get("{path_of(version)}/manifest?{query}")
   List.filled_by(listed.int_at("entries.size"), at => listed.int_at("entries.{at}.article.id"))
 }
 
@@ -139,16 +172,9 @@ pub fn retitle(researcher: TestClient, id: Str, title: Str) -> Reply {
 pub fn four_papers_with_a_gap(curator: TestClient, ann: TestClient) -> Reply {
   for n in 1..=4 { expect upload(curator, "paper {n}").int_at("id") == n }
 
-  drawn = draw_four(ann)
+  drawn = ask_one_group(ann, 4)
   portions = `{"portions":[{"name":"train","share":3},{"name":"test","share":1}]}`
   expect ann.put("/samples/{drawn.text_at("sample")}/split", portions).status() == 200
   expect withdraw(curator, 2, "wrong year").status() == 200
   drawn
-}
-
-pub fn draw_four(researcher: TestClient) -> Reply {
-  researcher.post(
-    "/samples",
-    `{"title":"T","seed":"s","size":4,"journal_cap":9,"groups":[{"name":"all","share":1}]}`,
-  )
 }

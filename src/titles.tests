@@ -1,40 +1,23 @@
 // Tests of changing a sample's title.
 import tasks
-import server/scenarios { Reply, TestClient, anonymous, power_loss, start }
-import ./scene { admin, enlarge, path_of, retitle, sign_up, with_server }
+import server/scenarios { Reply, anonymous, power_loss, start }
+import ./scene {
+  admin, article_ids, ask_one_group, enlarge, path_of, retitle, sign_up, with_key, with_server,
+  with_six_papers,
+}
 
 with scenarios
-
-// Uploads "paper 1" to "paper 6", all in one journal.
-fn with_six_papers(steps: fn()) {
-  with_server(() => {
-    keeper = admin()
-    for n in 1..=6 { expect scene.upload(keeper, "paper {n}").int_at("id") == n }
-    steps()
-  })
-}
-
-fn draw_test_3(researcher: TestClient) -> Reply {
-  researcher.post(
-    "/samples",
-    `{"title":"test 3","seed":"1","size":2,"journal_cap":9,"groups":[{"name":"all","share":1}]}`,
-  )
-}
-
-fn articles_in(version: Reply) -> List<Int> {
-  listed = anonymous().get("{path_of(version)}/manifest")
-  List.filled_by(listed.int_at("entries.size"), at => listed.int_at("entries.{at}.article.id"))
-}
 
 fn shown(id: Str) -> Reply { anonymous().get("/samples/{id}") }
 
 test "a new title is shown at once, and the next version is cited under it" {
   with_six_papers(() => {
     (ann, bob) = (sign_up("ann"), sign_up("bob"))
-    (first, bobs) = (draw_test_3(ann), draw_test_3(bob).text_at("sample"))
+    (first, bobs) =
+      (ask_one_group(ann, 2, "test 3"), ask_one_group(bob, 2, "test 3").text_at("sample"))
     id = first.text_at("sample")
     before = shown(id)
-    expect articles_in(first) == [6, 3]
+    expect article_ids(first) == [6, 3]
 
     changed = retitle(ann, id, "Hedging in abstracts")
     expect changed.status() == 200 and changed.int_at("versions.size") == 1
@@ -44,7 +27,7 @@ test "a new title is shown at once, and the next version is cited under it" {
     expect ann.get("/samples").text_at("samples.0.title") == "Hedging in abstracts"
 
     second = enlarge(ann, id, 4)
-    expect second.int_at("version") == 2 and articles_in(second) == [6, 3, 2, 1]
+    expect second.int_at("version") == 2 and article_ids(second) == [6, 3, 2, 1]
     expect second.text_at("fingerprint").starts_with("868b1390")
     expect second.text_at("citation").starts_with("Hedging in abstracts. Sample ")
     expect enlarge(bob, bobs, 4).text_at("fingerprint") == second.text_at("fingerprint")
@@ -54,8 +37,8 @@ test "a new title is shown at once, and the next version is cited under it" {
 test "what was cited stays word for word, through later titles and a restart" {
   with_six_papers(() => {
     ann = sign_up("ann")
-    keyed = ann.with_header("idempotency-key", "k")
-    first = draw_test_3(keyed)
+    keyed = with_key(ann, "k")
+    first = ask_one_group(keyed, 2, "test 3")
     id = first.text_at("sample")
     second = enlarge(ann, id, 3)
     for title in ["Unused", "Hedging"] { expect retitle(ann, id, title).status() == 200 }
@@ -73,7 +56,7 @@ test "what was cited stays word for word, through later titles and a restart" {
       expect anonymous().get(path_of(version)).body == version.body
     }
 
-    expect draw_test_3(keyed).body == first.body
+    expect ask_one_group(keyed, 2, "test 3").body == first.body
     expect scene.split_in_two(ann, id).text_at("citation") == fourth.text_at("citation")
   })
 }
@@ -82,7 +65,7 @@ test "only its owner changes a title, to a good one, and a refusal changes nothi
   with_six_papers(() => {
     (ann, bob, _) = (sign_up("ann"), sign_up("bob"), sign_up("cy"))
     expect admin().put("/curators/cy", "").status() == 204
-    id = draw_test_3(ann).text_at("sample")
+    id = ask_one_group(ann, 2, "test 3").text_at("sample")
     before = retitle(ann, id, "Hedging in abstracts")
 
     for title in ["X", "Hedging in abstracts"] {
@@ -108,7 +91,7 @@ test "only its owner changes a title, to a good one, and a refusal changes nothi
 test "a title may be the same as before, or as long as a new sample's, and is shown exactly" {
   with_six_papers(() => {
     ann = sign_up("ann")
-    id = draw_test_3(ann).text_at("sample")
+    id = ask_one_group(ann, 2, "test 3").text_at("sample")
     _ = enlarge(ann, id, 4)
     for title in ["Hedging in abstracts", "Hedging in abstracts", "é".repeat(1_000), ` "A" `] {
       changed = retitle(ann, id, title)
@@ -131,8 +114,8 @@ test "changing a title doesn't save the whole sample again" {
 test "a change of title that's sent again doesn't undo a later one" {
   with_six_papers(() => {
     ann = sign_up("ann")
-    keyed = ann.with_header("idempotency-key", "k")
-    id = draw_test_3(ann).text_at("sample")
+    keyed = with_key(ann, "k")
+    id = ask_one_group(ann, 2, "test 3").text_at("sample")
     _ = enlarge(ann, id, 4)
     title = each("One", "test 3")  // The key has to be kept even if nothing else is saved.
     expect retitle(keyed, id, title).text_at("title") == title
@@ -156,7 +139,10 @@ test "a change of title that's sent again doesn't undo a later one" {
 test "a sample with 100 versions can be given the title that another has" {
   with_six_papers(() => {
     bob = sign_up("bob")
-    (id, other) = (draw_test_3(bob).text_at("sample"), draw_test_3(bob).text_at("sample"))
+    (id, other) = (
+      ask_one_group(bob, 2, "test 3").text_at("sample"),
+      ask_one_group(bob, 2, "test 3").text_at("sample"),
+    )
     expect retitle(bob, other, "Two").status() == 200
     for size in 3..=101 { expect enlarge(bob, id, size).status() == 201 }
 
@@ -169,7 +155,7 @@ test "a sample with 100 versions can be given the title that another has" {
 test "titles, an enlargement and a split at the same time lose nothing, and change no citation" {
   with_six_papers(() => {
     (ann, bob) = (sign_up("ann"), sign_up("bob"))
-    first = draw_test_3(ann)
+    first = ask_one_group(ann, 2, "test 3")
     id = first.text_at("sample")
     replies = simulate(only: [], () => tasks.map_index(5, n => match n {
       0 => retitle(ann, id, "One")
@@ -193,8 +179,8 @@ test "whatever fails, a title that was acknowledged is kept, and a retry doesn't
   set_time_limit(120s)
   with_server(() => {
     ann = sign_up("ann")
-    keyed = ann.with_header("idempotency-key", "k")
-    first = draw_test_3(ann)
+    keyed = with_key(ann, "k")
+    first = ask_one_group(ann, 2, "test 3")
     id = first.text_at("sample")
     tried = simulate(() => retitle(keyed, id, "One"))
     is_saved = shown(id).text_at("title") == "One"
