@@ -19,3 +19,14 @@ test "only the admin appoints and dismisses curators" {
     expect scene.upload(ann, "second").status() == 403
   })
 }
+
+test "logging out ends just that session, for good" {
+  with_server(() => {
+    (first, second) = (sign_up("ann"), scene.log_in("ann"))
+    expect first.post("/logout", "").status() == 204
+    for _ in 0..2 {
+      expect first.get("/corpus").status() == 401 and second.get("/corpus").status() == 200
+      scenarios.start([])
+    }
+  })
+}

@@ -100,6 +100,19 @@ test "a new name makes the one admin, but a member's name or a bad password chan
   })
 }
 
+test "a former admin may be appointed, and a password that was replaced first stays shut out" {
+  with_server(() => {
+    thief = admin()
+    restart("keeper", "a different password")
+    restart("second", "a third password")
+    expect log_in("second", "a third password").put("/curators/keeper", "").status() == 204
+
+    expect try_login("keeper", "a long password").status() == 401
+    expect scene.upload(thief, "paper 1").status() == 401
+    expect scene.upload(log_in("keeper", "a different password"), "paper 1").status() == 201
+  })
+}
+
 test "a server with no accounts doesn't start with settings that can't make its admin" {
   (name, password) = each(("keeper", "short"), ("keeper", ""), (" keeper", "a long password"))
   settings = ["ADMIN_NAME={name}", "ADMIN_PASSWORD={password}", "PORT=8090", "DATA=data"]

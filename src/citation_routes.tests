@@ -105,3 +105,26 @@ test "a manifest comes in pages" {
     expect ann.get("{path}?since={each(0, 2)}").status() == 400
   })
 }
+
+fn titles_in(page: scenarios.Reply) -> List<Text> {
+  List.filled_by(page.int_at("samples.size"), at => page.text_at("samples.{at}.title"))
+}
+
+test "a member's own samples come in pages" {
+  scene.with_six_papers(() => {
+    (ann, bob) = (sign_up("ann"), sign_up("bob"))
+    for (owner, title) in [(ann, "A"), (bob, "X"), (ann, "B"), (ann, "C")] {
+      expect scene.ask_one_group(owner, 2, title).status() == 201
+    }
+
+    first = ann.get("/samples?limit=2")
+    expect titles_in(first) == ["A", "B"]
+    last = ann.get("/samples?limit=2&from={first.text_at("next").percent_encode()}")
+    expect titles_in(last) == ["C"] and not last.contains(`"next"`)
+
+    expect ann.get("/samples?limit=1000").status() == 200
+    for limit in [0, 1_001] {
+      expect scene.refused_name(ann.get("/samples?limit={limit}")) == "limit"
+    }
+  })
+}

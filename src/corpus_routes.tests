@@ -207,6 +207,19 @@ test "a refused upload leaves no file behind, and doesn't use up its idempotency
   })
 }
 
+test "an upload that's sent again with its key gets its first reply, even after a withdrawal" {
+  with_server(() => {
+    keeper = admin()
+    first = scene.upload(with_key(keeper, "k"), "paper 1")
+    expect scene.withdraw(keeper, 1).status() == 200
+
+    again = scene.upload(with_key(keeper, "k"), "paper 1")
+    expect again.status() == 201 and again.body == first.body and again.text_at("file") == "1.pdf"
+    expect keeper.get("/corpus").int_at("edition") == 2
+    expect keeper.get("/files/1.pdf").status() == 410
+  })
+}
+
 test "of corrections and plain uploads of a withdrawn file at once, one correction is saved" {
   with_server(() => {
     keeper = admin()

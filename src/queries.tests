@@ -55,6 +55,14 @@ test "a write with an unknown name in its query changes nothing" {
   })
 }
 
+test "an unknown name is refused before the caller is checked, except by /healthz" {
+  scene.with_six_papers(() => {
+    expect refused_name(anonymous().get("/corpus?x=1")) == "x"
+    expect anonymous().get("/corpus").status() == 401
+    expect anonymous().get("/healthz?x=1").status() == 200
+  })
+}
+
 // The names that README.md gives each route. Any other route takes none.
 const documented = [
   ("POST /articles", "title journal field year language terms extension corrects"),

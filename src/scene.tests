@@ -56,10 +56,15 @@ pub fn upload(
   journal: Str = "Cell",
   terms: Str = "cc-by",
   corrects: Str? = none,
+  year: Int = 2020,
 ) -> Reply {
   var query = "title={contents.percent_encode()}&journal={journal.percent_encode()}&field={field.percent_encode()}"
   if corrects is some(id) { query.add("&corrects={id}") }
-  curator.call_with_bytes("POST", "/articles?{query}&year=2020&language=en&terms={terms}", contents)
+  curator.call_with_bytes(
+    "POST",
+    "/articles?{query}&year={year}&language=en&terms={terms}",
+    contents,
+  )
 }
 
 pub fn withdraw(curator: TestClient, id: Int, reason: Str = "retracted") -> Reply {

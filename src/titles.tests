@@ -88,6 +88,16 @@ test "only its owner changes a title, to a good one, and a refusal changes nothi
   })
 }
 
+test "a bad title is refused before the sample is looked up" {
+  with_six_papers(() => {
+    (ann, bob) = (sign_up("ann"), sign_up("bob"))
+    id = ask_one_group(ann, 2).text_at("sample")
+    expect scene.refused_name(retitle(bob, id, "")) == "title"
+    expect scene.refused_name(retitle(ann, "other", "")) == "title"
+    expect retitle(bob, id, "X").status() == 403 and retitle(ann, "other", "X").status() == 404
+  })
+}
+
 test "a title may be the same as before, or as long as a new sample's, and is shown exactly" {
   with_six_papers(() => {
     ann = sign_up("ann")

@@ -1,14 +1,19 @@
 #!/usr/bin/env python3
-"""Runs the built server on old_data.tar.gz, which the release at commit 450b447 saved.
+"""Runs the built server on data that earlier releases saved.
 
-It has two admins, keeper and second, a curator, cara, and a researcher, ann. Its three articles are
-from three journals, which are each "Applied Linguistics" with other white space. Ann has two samples.
+The release at commit 450b447 saved old_data.tar.gz. It has two admins, keeper and second, a curator,
+cara, and a researcher, ann. Its three articles are from three journals, which are each "Applied
+Linguistics" with other white space. Ann has two samples.
+
+src/retitled_data.tests says what's in retitled_data/, and checks the rest of it.
 """
 import os
+import shutil
 import tarfile
 
-from serving import Client, log_in, start_server
+from serving import Client, admin_token, log_in, start_server
 
+HERE = os.path.dirname(__file__)
 ASKED = dict(title="T", seed="1", journal_cap=1, groups=[dict(name="all", share=1)])
 CITED = "/samples/0664a187e06008f9ec7b1c865fe8c2ef/versions/1"
 SHORT = "/samples/0664a187e063f0059b78181d042179fe/versions/1"
@@ -16,8 +21,14 @@ FINGERPRINT = "5eb74fe15045e99ad4e2eaba9c05d7be4532c0fb61d5d69f3e3d7dc558428974"
 CITATION = f"T. Sample {CITED.split('/')[2]}, version 1, 2027-01-09T11:39:52.405Z. 3 articles, fingerprint {FINGERPRINT}."
 
 
+def has_replaced_admin():
+    with open("server.log") as log:
+        return "is the one admin" in log.read()
+
+
 def check_roles():
     """The admin's password has been replaced in the first start on this data."""
+    assert has_replaced_admin()
     assert Client().call("POST", "/login", dict(name="keeper", password="a long password"))[0] == 401
     for name in "second", "cara":
         member = Client(log_in(name, f"{name}'s password"))
@@ -51,8 +62,8 @@ def check_wording():
     assert explanation == "2 places are empty. Edition 1 of the corpus has no other articles in this group."
 
 
-def main():
-    with tarfile.open(os.path.join(os.path.dirname(__file__), "old_data.tar.gz")) as archive:
+def check_old_data():
+    with tarfile.open(os.path.join(HERE, "old_data.tar.gz")) as archive:
         archive.extractall()
     server = start_server("a different password")
     try:
@@ -64,4 +75,21 @@ def main():
         server.wait()
 
 
-main()
+def check_retitled_data():
+    """A start with the settings that the data was saved under ends nobody's sessions."""
+    shutil.rmtree("data")
+    os.remove("server.log")
+    shutil.copytree(os.path.join(HERE, "retitled_data"), "data")
+    server = start_server()
+    try:
+        assert Client(admin_token()).send("GET", "/files/1.pdf") == b"paper 1"
+        [sample] = Client(log_in("ann", "ann password")).send("GET", "/samples")["samples"]
+        assert sample["title"] == "Third"
+    finally:
+        server.terminate()
+        server.wait()
+    assert not has_replaced_admin()
+
+
+check_old_data()
+check_retitled_data()

@@ -1,0 +1,2 @@
+
+3868017800 11835 18 2 5056

@@ -1,0 +1,1 @@
+d%;θ£·ΉυτλΥ‡LX…kΰV*ίκ'z—δs“ί›
