@@ -25,7 +25,7 @@ fn blank() -> Sample {
     Group { name: "{share}", share, criteria: Criteria { fields: ["{share}"] } }
   })
 
-  Sample { owner: "ann", title: "T", recipe: Recipe("seed", Criteria {}, groups) }
+  Sample { owner: "ann", first_title: "T", recipe: Recipe("seed", Criteria {}, groups) }
 }
 
 fn picks_at(sample: Sample, pools: [Pool], size: SampleSize, cap: Int) -> List<Pick> {

@@ -42,7 +42,7 @@ pub fn grow(edit sample: Sample, added: [Pick]) {
 
 pub fn sample_of(owner: Str, picks: [Pick]) -> Sample {
   recipe = Recipe("seed", Criteria {}, [Group { name: "all", share: 1 }])
-  var made = Sample { owner, title: "Hedging", recipe }
+  var made = Sample { owner, first_title: "Hedging", recipe }
   grow(edit made, picks)
   made
 }

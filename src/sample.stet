@@ -1,4 +1,5 @@
 // A saved sample. It only ever grows, so each version is the start of one list of picks.
+import server/store
 import ./apportion { places_due }
 import ./draft { Draft }
 import ./draw { Pick }
@@ -49,17 +50,20 @@ pub spec fn Outcome.describes(self, picks: [Pick], recipe: Recipe, size: Int) ->
     }
 }
 
-// `title` is what the sample's title had been changed to by then, if it had been.
-pub data Version { extent: Extent, outcome: Outcome, saved_at: Moment, title: Text? = none }
+// titles.stet works out a title from `changed_title` here, and `first_title` below.
+pub data Version { extent: Extent, outcome: Outcome, saved_at: Moment, changed_title: Text? = none }
+pub Version is store.Row { changed_title as "title" }
 
 pub data Sample {
   owner: Text,
-  title: Text,  // The one that it began with. `State.titles` has any later one.
+  first_title: Text,
   recipe: Recipe,
   versions: List<Version> = [],
   picks: List<Pick> = [],
   split: Split? = none,
 }
+
+pub Sample is store.Row { first_title as "title" }
 
 // Versions are numbered from 1.
 pub fn Sample.version(self, number: Int) -> read Version? {
@@ -97,7 +101,7 @@ pub spec fn Version.is_sound(self, picks: [Pick], recipe: Recipe) -> Bool {
 
 // Returns whether everything that could have been cited of `earlier` is still the same.
 pub fn Sample.contains(self, earlier: Sample) -> Bool {
-  @title == earlier.title
+  @first_title == earlier.first_title
     and @recipe == earlier.recipe
     and @versions.starts_with(earlier.versions)
     and @picks.starts_with(earlier.picks)
@@ -109,13 +113,13 @@ fn Sample.keeps_split_of(self, earlier: Sample) -> Bool {
   @split is some(now) and now.portions == was.portions and now.dealt.starts_with(was.dealt)
 }
 
-pub fn Sample.add_version(edit self, draft: Draft, now: Moment, title: Text?) {
+pub fn Sample.add_version(edit self, draft: Draft, now: Moment, changed_title: Text?) {
   require draft.follows(self)
   require @versions.is_empty() or draft.extent.is_at_least(@latest().extent)
   claim @picks == draft.picks and @contains(old self) and @owner == old @owner
   claim @versions
     == old @versions
-      + [Version { extent: draft.extent, outcome: draft.outcome, saved_at: now, title }]
+      + [Version { extent: draft.extent, outcome: draft.outcome, saved_at: now, changed_title }]
   claim if (old self).is_sound() { @is_sound() }
 
   proof {
@@ -129,7 +133,13 @@ pub fn Sample.add_version(edit self, draft: Draft, now: Moment, title: Text?) {
   }
 
   @picks.extend(draft.picks[draft.kept..])
-  @versions.push(Version { extent: draft.extent, outcome: draft.outcome, saved_at: now, title })
+  @versions.push(Version {
+    extent: draft.extent,
+    outcome: draft.outcome,
+    saved_at: now,
+    changed_title,
+  })
+
   if edit @split is some(split) { split.deal(@picks) }
 
   // The earlier versions still have the same picks.

@@ -15,6 +15,7 @@ import ./sample { Extent, JournalCap, Sample, SampleSize }
 import ./sample_views { SampleView, sample_view, version_view }
 import ./split { Portions }
 import ./state { Articles, State, database }
+import ./titles { add_titled_version, set_title }
 
 const max_versions = 100
 
@@ -91,7 +92,9 @@ fn NewSample.extent(self, state: State) -> Extent {
 type Blank { title: Text, recipe: Recipe }
   claim @recipe.has_separate_groups()
 
-fn Blank.owned_by(self, owner: Str) -> Sample { Sample { owner, title: @title, recipe: @recipe } }
+fn Blank.owned_by(self, owner: Str) -> Sample {
+  Sample { owner, first_title: @title, recipe: @recipe }
+}
 
 // Anything that could refuse a request that once succeeded is only raised in the write, so that a
 // repeat with an idempotency key succeeds too.
@@ -118,8 +121,8 @@ fn create(caller: SignedIn<Text>, request: Request, new: NewSample) -> Response 
 
     database.write(request, caller, (state, tx) => {
       var sample = blank.owned_by(tx.user_id)
-      sample.add_version(drafted.draft(), tx.now, title: none)
       id = tx.new_id()
+      add_titled_version(state, id, edit sample, drafted.draft(), tx.now)
       state.samples.insert(id, sample)
       http.json_of(201, Receipt { sample: id, version: 1 })
     })
@@ -128,7 +131,7 @@ fn create(caller: SignedIn<Text>, request: Request, new: NewSample) -> Response 
 
 fn preview_new(caller: SignedIn<Text>, request: Request, new: NewSample) -> Preview {
   in_turn(() => {
-    sample = Sample { owner: caller.id, title: new.title, recipe: new.recipe() }
+    sample = Sample { owner: caller.id, first_title: new.title, recipe: new.recipe() }
     database.read(
       request,
       state => Preview(state.articles, sample, new.extent(state), new.if_short),
@@ -162,7 +165,7 @@ fn enlarge(caller: SignedIn<Text>, request: Request, id: Str, asked: Enlargement
       var sample = own_sample(state, tx.user_id, id)
       draft = drafted.draft()
       check_follows(sample, draft)
-      sample.add_version(draft, tx.now, state.titles.get(id))
+      add_titled_version(state, id, edit sample, draft, tx.now)
       state.samples.put(id, sample)
       http.json_of(201, Receipt { sample: id, version: draft.number })
     })
@@ -221,7 +224,7 @@ fn change_title(caller: SignedIn<Text>, request: Request, id: Str, new: NewTitle
     // A sample's view is too long to keep for an idempotency key, so it's made afterward.
     saved = database.write(request, caller, (state, tx) => {
       _ = own_sample(state, tx.user_id, id)
-      state.titles.put(id, new.title)
+      set_title(edit state, id, new.title)
       http.empty(200)
     })
 

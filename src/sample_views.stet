@@ -7,6 +7,7 @@ import ./sample { GroupOutcome, Outcome, Sample, Version }
 import ./shortage { Shortage }
 import ./split { Split }
 import ./state { Articles, State }
+import ./titles { cited_title, present_title }
 
 pub data VersionSummary { version: Int, size: Int, drawn: Int, fingerprint: Text }
 
@@ -24,7 +25,7 @@ pub fn sample_view(state: State, id: Str, sample: Sample) -> SampleView {
     VersionSummary { version: at + 1, size: version.extent.size, drawn, fingerprint }
   })
 
-  SampleView { id, title: state.titles.get(id) else sample.title, recipe: sample.recipe, versions }
+  SampleView { id, title: present_title(state, id, sample), recipe: sample.recipe, versions }
 }
 
 pub data JournalView { journal: Text, passed_over: Int }
@@ -113,10 +114,11 @@ pub fn version_view(articles: Articles, id: Str, sample: Sample, number: Int) ->
 
 fn citation(id: Str, sample: Sample, number: Int) -> Text {
   require 1 <= number <= sample.versions.size
-  claim result.starts_with(sample.versions[number - 1].title else sample.title)
+  claim result.starts_with(sample.versions[number - 1].changed_title else sample.first_title)
 
-  Version { outcome, saved_at, title, .. } = sample.versions[number - 1]
-  "{title else sample.title}. Sample {id}, version {number}, {saved_at}. {outcome.drawn.with_noun("article", "articles")}, fingerprint {outcome.fingerprint}."
+  version = sample.versions[number - 1]
+  Version { outcome, saved_at, .. } = version
+  "{cited_title(sample, version)}. Sample {id}, version {number}, {saved_at}. {outcome.drawn.with_noun("article", "articles")}, fingerprint {outcome.fingerprint}."
 }
 
 // `State.rules` has every change to a sample meet the first requirement.

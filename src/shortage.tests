@@ -56,7 +56,12 @@ fn outcomes(state: State, terms: [Text], journal_cap: Int, edition: Int) -> List
     criteria: Criteria { fields: [name] },
   })
 
-  sample = Sample { owner: "ann", title: "T", recipe: Recipe("1", Criteria { terms }, groups) }
+  sample = Sample {
+    owner: "ann",
+    first_title: "T",
+    recipe: Recipe("1", Criteria { terms }, groups),
+  }
+
   Plan(state.articles, sample, Extent { size: 10, journal_cap, edition }).draft.outcome.groups
 }
 

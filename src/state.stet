@@ -84,15 +84,14 @@ pub type State {
   pub journal_ids: JournalIds = store.Table(),
   pub samples: store.Table<Text, Sample, store.InMemory, SampleIndexes> = store.Table(),
 
-  // The title of each sample that has been given a new one, by the sample's id. It may change any
-  // number of times, so it's kept out of the sample's row, which can take megabytes to save again.
-  pub titles: store.Table<Text, Text> = store.Table(),
+  // By the sample's id. titles.stet says what it holds.
+  pub changed_titles: store.Table<Text, Text> = store.Table(),
 
   // Of ADMIN_PASSWORD, at the last start that changed the admin or their password.
   pub admin_password_hash: Text? = none,
 }
 
-pub State is store.Tables
+pub State is store.Tables { changed_titles as "titles" }
 
 spec fn State.is_valid(self) -> Bool {
   every id: Text {
@@ -110,7 +109,7 @@ pub State is saved_state.Stored {
 
   fn rules(before: State, after: State, edit tx: Tx) {
     // A new table won't compile until it's listed here.
-    State { edition, articles, journal_ids, samples, titles, admin_password_hash } = after
+    State { edition, articles, journal_ids, samples, changed_titles, admin_password_hash } = after
 
     shuts_out_others = admin_password_hash == before.admin_password_hash
       or access.staff(tx.members).map(member => member.role) == [access.admin_role]
@@ -182,7 +181,7 @@ pub State is saved_state.Stored {
 
     by_owner = samples.all_old_rows(before.samples, sample => sample.owner == tx.user_id)
       and samples.all_new_values(before.samples, sample => sample.owner, id => id == tx.user_id)
-      and titles.all_changes(before.titles, (id, _, _) => {
+      and changed_titles.all_changes(before.changed_titles, (id, _, _) => {
         samples.get(id) is some(sample) and sample.owner == tx.user_id
       })
 

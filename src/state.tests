@@ -178,9 +178,9 @@ test "only its owner changes a sample" {
   rule = "only its owner changes a sample"
   expect broken_by_editing("ann", sample => made_up.grow(edit sample, [made_up.pick(3)])) == ""
   expect broken_by_editing("bo", sample => made_up.grow(edit sample, [made_up.pick(3)])) == rule
-  expect broken_rule("ann", 0, state => state.titles.put("s", "Other")) == ""
-  expect broken_rule("bo", each(0..=2), state => state.titles.put("s", "Other")) == rule
-  expect broken_rule("ann", 0, state => state.titles.put("t", "Other")) == rule
+  expect broken_rule("ann", 0, state => state.changed_titles.put("s", "Other")) == ""
+  expect broken_rule("bo", each(0..=2), state => state.changed_titles.put("s", "Other")) == rule
+  expect broken_rule("ann", 0, state => state.changed_titles.put("t", "Other")) == rule
   expect broken_by_editing("ann", sample => sample.owner = "bo") == rule
   expect broken_rule("bo", 0, state => state.samples.put("t", made_up.sample_of("ann", [
     made_up.pick(1),
@@ -208,10 +208,14 @@ fn empty_sample(groups: Size, versions: Size, labels: Size) -> Sample {
   })
 
   only = Criteria { fields: List.filled(labels, "") }
-  var sample = Sample { owner: "bo", title: "Hedging", recipe: Recipe("seed", only, asked) }
+  var sample = Sample { owner: "bo", first_title: "Hedging", recipe: Recipe("seed", only, asked) }
   for more in 0..versions {
     extent = Extent { size: groups + more, journal_cap: 1, edition: 0 }
-    sample.add_version(Plan(State {}.articles, sample, extent).draft, Moment.epoch(), title: none)
+    sample.add_version(
+      Plan(State {}.articles, sample, extent).draft,
+      Moment.epoch(),
+      changed_title: none,
+    )
   }
 
   sample
@@ -229,7 +233,7 @@ test "a title can be changed by a member who has 1,000 samples" {
     before.samples.insert("{n}", made_up.sample_of("ann", [made_up.pick(1)]))
   }
 
-  expect broken_from(before, "ann", 0, state => state.titles.put("s", "Other")) == ""
+  expect broken_from(before, "ann", 0, state => state.changed_titles.put("s", "Other")) == ""
 }
 
 test "a member's versions count toward their quota, even with no articles" {
@@ -254,7 +258,7 @@ test "the titles that versions are cited under count toward a member's quota" {
   var sample = empty_sample(groups: 1, versions: 1, labels: 0)
   for more in 1..100 {
     made_up.grow(edit sample, [made_up.pick(more)])
-    sample.versions[more].title = "📖".repeat(1_000)
+    sample.versions[more].changed_title = "📖".repeat(1_000)
   }
 
   expect is_within_quota(900, sample) and not is_within_quota(1_000, sample)
@@ -283,8 +287,8 @@ test "a sample only grows" {
   expect broken_by_editing("ann", sample => sample.picks.truncate(1)) == rule
   expect broken_by_editing("ann", sample => sample.versions[0].outcome.fingerprint = "x") == rule
   expect broken_by_editing("ann", sample => sample.recipe.seed = "other") == rule
-  expect broken_by_editing("ann", sample => sample.title = "Other") == rule
-  expect broken_by_editing("ann", sample => sample.versions[0].title = "Other") == rule
+  expect broken_by_editing("ann", sample => sample.first_title = "Other") == rule
+  expect broken_by_editing("ann", sample => sample.versions[0].changed_title = "Other") == rule
   expect broken_by_editing("ann", sample => sample.split = halves([1, 0])) == rule
   expect broken_by_editing("ann", sample => sample.split = none) == rule
   expect broken_rule("ann", 0, state => state.samples.remove("s")) == rule
@@ -292,11 +296,11 @@ test "a sample only grows" {
 
 test "only its owner changes a sample's title again, or takes it back" {
   var before = starting_state()
-  before.titles.put("s", "Second")
+  before.changed_titles.put("s", "Second")
   rule = "only its owner changes a sample"
-  expect broken_from(before, "ann", 0, state => state.titles.put("s", "Third")) == ""
-  expect broken_from(before, "bo", 0, state => state.titles.put("s", "Third")) == rule
-  expect broken_from(before, "bo", 0, state => state.titles.remove("s")) == rule
+  expect broken_from(before, "ann", 0, state => state.changed_titles.put("s", "Third")) == ""
+  expect broken_from(before, "bo", 0, state => state.changed_titles.put("s", "Third")) == rule
+  expect broken_from(before, "bo", 0, state => state.changed_titles.remove("s")) == rule
 }
 
 test "no file is in a sample twice" {
