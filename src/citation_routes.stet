@@ -3,8 +3,8 @@
 import error
 import server/http { Anyone, Request, Response }
 import server/verbs { Verbs }
-import ./corpus_routes { PageSize }
 import ./manifest { Subset }
+import ./paging { PageSize }
 import ./sample { Sample }
 import ./sample_views { SampleView, VersionView, sample_view, version_view }
 import ./state { State, database }

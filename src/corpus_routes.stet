@@ -10,7 +10,9 @@ import ./access
 import ./article {
   Article, Description, Extension, Facets, Label, Line, Withdrawal, Year, label_key,
 }
+import ./article_views { ArticleView, article_view }
 import ./census { Census }
+import ./paging { Paging }
 import ./repeats { with_body }
 import ./state { Articles, State, database, find_journal, latest_withdrawn }
 
@@ -27,66 +29,6 @@ pub fn add_routes(edit router: http.Router<Text>) {
   router.read("GET /articles/:id", show)
   router.stream("GET /files/:name", download)
   router.with(http.Options { time_limit: 1m }, group => group.read("GET /corpus", show_census))
-}
-
-// It has either a `file` to download, or `withdrawn`.
-pub data ArticleView is Json {
-  id: Int,
-  title: Text,
-  journal: Text,
-  field: Text,
-  year: Int,
-  language: Text,
-  terms: Text,
-  sha256: Text,
-  bytes: Int,
-  file: Text?,
-  withdrawn: WithdrawalView?,
-}
-
-// `corrected_by` is the article that's available now with the same file.
-pub data WithdrawalView { at: Moment, reason: Text, corrected_by: Int? }
-
-spec fn offers_file(articles: Articles, id: Int, sha256: Str) -> Bool {
-  articles.row(id) is some(article)
-    and article.status is :available(_)
-    and article.description.sha256 == sha256
-}
-
-// Whether it names the article, and has a file if that's available, or else says why it's gone, and
-// where its file is now.
-pub spec fn ArticleView.shows(self, articles: Articles, id: Int, article: Article) -> Bool {
-  description = article.description
-  @id == id
-    and @title == description.title
-    and @journal == description.journal
-    and @sha256 == description.sha256
-    and match article.status {
-      :available(_) => @withdrawn is none and @file is some(name) and name == article.name_as(id)
-      :withdrawn(withdrawal) => @file is none
-        and @withdrawn is some(shown)
-        and shown.reason == withdrawal.reason
-        and shown.at == withdrawal.at
-        and every other: Int {
-          (shown.corrected_by == other) == offers_file(articles, other, description.sha256)
-        }
-    }
-}
-
-pub fn article_view(articles: Articles, id: Int, article: Article) -> ArticleView {
-  claim result.shows(articles, id, article)
-
-  Description { title, journal, facets, sha256, bytes, .. } = article.description
-  Facets { field, year, language, terms } = facets
-  (file, withdrawn): (Text?, WithdrawalView?) = match article.status {
-    :available(_) => (article.file_name(id), none)
-    :withdrawn(Withdrawal { at, reason, .. }) => {
-      corrected_by = articles.find(it => it.available_file, sha256).map(((other, _)) => other)
-      (none, WithdrawalView { at, reason, corrected_by })
-    }
-  }
-
-  ArticleView { id, title, journal, field, year, language, terms, sha256, bytes, file, withdrawn }
 }
 
 data NewArticle {
@@ -195,9 +137,6 @@ fn withdraw(curator: Staff<Text>, request: Request, id: Int, notice: Notice) -> 
   with_body(saved, latest_view(id))
 }
 
-pub type PageSize = Int where 1 <= it <= 1_000
-
-pub data Paging is http.Query { from: Text = "", limit: PageSize = 100 }
 data ArticlePage is Json { articles: List<ArticleView>, next: Text? }
 
 fn list(_: SignedIn<Text>, request: Request, paging: Paging) -> ArticlePage {

@@ -4,7 +4,7 @@ import error
 import json { Json }
 import server/http
 import ./article { Article }
-import ./corpus_routes { ArticleView, article_view }
+import ./article_views { ArticleView, article_view }
 import ./draw { Pick }
 import ./sample { Sample }
 import ./split { Split }

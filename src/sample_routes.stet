@@ -5,8 +5,8 @@ import server/http { Created, Reply, Request, Response, SignedIn }
 import server/slots
 import server/verbs { Verbs }
 import ./article { Label, Line }
-import ./corpus_routes { Paging }
 import ./draft { Draft }
+import ./paging { Paging }
 import ./plan { IfShort, Plan }
 import ./preview { Preview }
 import ./recipe { Criteria, Groups, Recipe }
