@@ -7,60 +7,27 @@ import server/rules
 import server/saved_state
 import server/verbs { Verbs }
 import ./access
-import ./article {
-  Article, Description, Extension, Facets, Label, Line, Withdrawal, Year, label_key,
-}
+import ./article { Line, Withdrawal }
 import ./article_views { ArticleView, article_view }
 import ./census { Census }
 import ./paging { Paging }
 import ./repeats { with_body }
-import ./state { Articles, State, database, find_journal, latest_withdrawn }
+import ./state { Articles, State, database }
+import ./uploads { NewArticle }
 
 const max_file_bytes = 100 << 20
+const large_files = http.Options { max_body: max_file_bytes, stream_body: true, time_limit: 1h }
 
 // This isn't set for the whole server, since a sample's id lets anyone read that sample.
 const logs_id = http.Options { logged_params: ["id"] }
 
 pub fn add_routes(edit router: http.Router<Text>) {
-  uploads = http.Options { max_body: max_file_bytes, stream_body: true, time_limit: 1h }
-  router.with(uploads, group => group.write_stream("POST /articles", upload))
+  router.with(large_files, group => group.write_stream("POST /articles", upload))
   router.with(logs_id, group => group.write("POST /articles/:id/withdraw", withdraw))
   router.read("GET /articles", list)
   router.read("GET /articles/:id", show)
   router.stream("GET /files/:name", download)
   router.with(http.Options { time_limit: 1m }, group => group.read("GET /corpus", show_census))
-}
-
-data NewArticle {
-  title: Line,
-  journal: Label,
-  field: Label,
-  year: Year,
-  language: Label,
-  terms: Label,
-  extension: Extension = "pdf",
-  corrects: Int? = none,
-}
-
-// An empty `corrects` is refused, like any other that isn't an integer.
-NewArticle is http.Query { null_is_none = false }
-
-fn NewArticle.describe(self, file: attachments.File, journal_id: Int) -> Description {
-  Description {
-    title: @title,
-    journal: @journal,
-    journal_id,
-    facets: Facets {
-      field: label_key(@field),
-      year: @year,
-      language: label_key(@language),
-      terms: label_key(@terms),
-    },
-    extension: @extension,
-    sha256: file.sha256,
-    bytes: file.blob.size,
-    corrects: @corrects,
-  }
 }
 
 // `Staff` has already refused others, but the proof of `State.rules` only sees the change itself.
@@ -80,40 +47,11 @@ fn upload(curator: Staff<Text>, edit out: http.Stream, request: Request, new: Ne
     (_, tx) => tx.user_id,
     (state, tx, file) => {
       check_curator(tx)
-      error.check(file.blob.size > 0, "the file is empty", code: "empty_file")
-      if state.articles.find(it => it.available_file, file.sha256) is some((id, _)) {
-        fail error.conflict("article {id} already has this file", code: "duplicate_file")
-      }
-
-      match latest_withdrawn(state.articles, file.sha256) {
-        some(id) => if new.corrects != id { return refuse_withdrawn(state.articles, id) }
-        none => if new.corrects is not none {
-          fail error.conflict("no article has had this file", code: "not_a_correction")
-        }
-      }
-
-      state.edition += 1
-      known = find_journal(state.journal_ids, new.journal)
-      if known is none {
-        state.journal_ids.insert(label_key(new.journal), state.edition)
-      }
-
-      journal_id = known else state.edition
-
-      article = Article { description: new.describe(file, journal_id), status: :available(file) }
-      state.articles.insert(state.edition, article)
-      Created(article_view(state.articles, state.edition, article)).respond()
+      if uploads.check(state.articles, new, file) is some(refusal) { return refusal }
+      (id, article) = uploads.add_article(edit state, new, file)
+      Created(article_view(state.articles, id, article)).respond()
     },
   )
-}
-
-data Refusal is Json { error: Text, message: Text }
-
-// This is a reply and not a failure, since a failure's message can't have a curator's text in it.
-fn refuse_withdrawn(articles: Articles, id: Int) -> Response {
-  some(:withdrawn(withdrawal)) = articles.get(id)?.status else panic("the article was withdrawn")
-  message = "article {id} had this file, and was withdrawn: {withdrawal.reason}"
-  http.json(409, json.encode(Refusal { error: "withdrawn_file", message }))
 }
 
 data Notice is Json { reason: Line }
