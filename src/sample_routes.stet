@@ -1,27 +1,25 @@
 // The routes by which researchers make samples.
 import error
 import json { Json }
-import server/http { Created, Reply, Request, Response, SignedIn }
-import server/slots
+import server/http { Request, Response, SignedIn }
 import server/verbs { Verbs }
 import ./article { Label, Line }
 import ./draft { Draft }
 import ./paging { Paging }
-import ./plan { IfShort, Plan }
+import ./plan { IfShort }
 import ./preview { Preview }
 import ./recipe { Criteria, Groups, Recipe }
-import ./repeats { with_body }
+import ./repeats { Drafted, Receipt }
 import ./sample { Extent, JournalCap, Sample, SampleSize }
-import ./sample_views { SampleView, sample_view, version_view }
+import ./sample_views { SampleView, sample_view }
 import ./split { Portions }
-import ./state { Articles, State, database }
+import ./state { State, database }
 import ./titles { add_titled_version, set_title }
+import ./turns { in_turn }
 
 const max_versions = 100
 
-// A draw holds every article that matches in memory, and other writers wait while a sample is
-// saved. So few of these requests run at once, and each may use a lot.
-const max_at_once = 2
+// Few of these requests run at once, since they take turns. So each may use a lot.
 const large_work = http.Options { time_limit: 5m, memory: 4 << 30, cpu: 2s }
 
 // A client's JSON may be indented, and its escapes can triple a label's size.
@@ -96,36 +94,22 @@ fn Blank.owned_by(self, owner: Str) -> Sample {
   Sample { owner, first_title: @title, recipe: @recipe }
 }
 
-// Anything that could refuse a request that once succeeded is only raised in the write, so that a
-// repeat with an idempotency key succeeds too.
-type Drafted = ready(Draft) | refused(error.Error)
-
-fn draft_next(articles: Articles, sample: Sample, asked: Extent, if_short: IfShort) -> Drafted {
-  plan = Plan(articles, sample, asked, if_short) catch refusal { return :refused(refusal) }
-  :ready(plan.draft)
-}
-
-fn Drafted.draft(self) -> read Draft {
-  match self {
-    :ready(draft) => draft
-    :refused(refusal) => fail refusal
-  }
-}
-
 fn create(caller: SignedIn<Text>, request: Request, new: NewSample) -> Response {
-  save_in_turn(() => {
+  in_turn(() => {
     blank = Blank { title: new.title, recipe: new.recipe() }
     drafted = database.read(request, state => {
-      draft_next(state.articles, blank.owned_by(caller.id), new.extent(state), new.if_short)
+      Drafted(state.articles, blank.owned_by(caller.id), new.extent(state), new.if_short)
     })
 
-    database.write(request, caller, (state, tx) => {
+    saved = database.write(request, caller, (state, tx) => {
       var sample = blank.owned_by(tx.user_id)
       id = tx.new_id()
       add_titled_version(state, id, edit sample, drafted.draft(), tx.now)
       state.samples.insert(id, sample)
       http.json_of(201, Receipt { sample: id, version: 1 })
     })
+
+    repeats.show_version(saved)
   })
 }
 
@@ -155,13 +139,13 @@ fn Enlargement.extent(self, state: State, sample: Sample) -> Extent {
 }
 
 fn enlarge(caller: SignedIn<Text>, request: Request, id: Str, asked: Enlargement) -> Response {
-  save_in_turn(() => {
+  in_turn(() => {
     drafted = database.read(request, state => {
       sample = own_sample(state, caller.id, id)
-      draft_next(state.articles, sample, asked.extent(state, sample), asked.if_short)
+      Drafted(state.articles, sample, asked.extent(state, sample), asked.if_short)
     })
 
-    database.write(request, caller, (state, tx) => {
+    saved = database.write(request, caller, (state, tx) => {
       var sample = own_sample(state, tx.user_id, id)
       draft = drafted.draft()
       check_follows(sample, draft)
@@ -169,6 +153,8 @@ fn enlarge(caller: SignedIn<Text>, request: Request, id: Str, asked: Enlargement
       state.samples.put(id, sample)
       http.json_of(201, Receipt { sample: id, version: draft.number })
     })
+
+    repeats.show_version(saved)
   })
 }
 
@@ -201,8 +187,8 @@ fn preview_enlargement(
 data NewSplit is Json { portions: Portions }
 
 fn split_sample(caller: SignedIn<Text>, request: Request, id: Str, new: NewSplit) -> Response {
-  save_in_turn(() => {
-    database.write(request, caller, (state, tx) => {
+  in_turn(() => {
+    saved = database.write(request, caller, (state, tx) => {
       var sample = own_sample(state, tx.user_id, id)
       is_new = sample.split is none
       if not sample.split_into(new.portions) {
@@ -213,6 +199,8 @@ fn split_sample(caller: SignedIn<Text>, request: Request, id: Str, new: NewSplit
       if is_new { state.samples.put(id, sample) }
       http.json_of(200, Receipt { sample: id, version })
     })
+
+    repeats.show_version(saved)
   })
 }
 
@@ -221,45 +209,14 @@ data NewTitle is Json { title: Line }
 // This takes a turn, since a large sample is slow to read.
 fn change_title(caller: SignedIn<Text>, request: Request, id: Str, new: NewTitle) -> Response {
   in_turn(() => {
-    // A sample's view is too long to keep for an idempotency key, so it's made afterward.
     saved = database.write(request, caller, (state, tx) => {
       _ = own_sample(state, tx.user_id, id)
       set_title(edit state, id, new.title)
       http.empty(200)
     })
 
-    state = database.state()
-    view = state.samples.read(id, sample => sample_view(state, id, sample))
-      else panic("samples are never removed")
-    with_body(saved, view)
+    repeats.show_sample(saved, id)
   })
-}
-
-// What a draw or a split responds with. The store keeps that in memory for a day, in case the
-// request is repeated, and a version's whole view can take a megabyte.
-data Receipt is Json { sample: Text, version: Int }
-
-// A member has one turn at a time, so that there's always one left for others.
-fn in_turn<T>(work: fn() -> T fails error.Error) -> T {
-  slots.run_when_free("samples", () => max_at_once, 2m, max_per_tenant: 1, work)
-    else fail error.new(429, "too many samples are being drawn", code: "busy")
-}
-
-// Runs `change`, which responds with a receipt.
-fn save_in_turn(change: fn() -> Response fails error.Error) -> Response {
-  in_turn(() => show_saved(change()))
-}
-
-// Replaces a receipt with the version that it names.
-fn show_saved(saved: Response) -> Response {
-  body = saved.bytes() else panic("a receipt has no secret")
-  receipt = json.decode<Receipt>(body) catch _ { panic("a change responds with a receipt") }
-  state = database.state()
-  view = state.samples.read(receipt.sample, sample => {
-    version_view(state.articles, receipt.sample, sample, receipt.version)
-  }) else panic("samples are never removed")
-
-  with_body(saved, view)
 }
 
 fn own_sample(state: State, member: Str, id: Str) -> Sample {
