@@ -3,14 +3,14 @@ import error
 import json { Json }
 import server/http { Request, Response, SignedIn }
 import server/verbs { Verbs }
-import ./article { Label, Line }
+import ./article { Line }
 import ./draft { Draft }
 import ./paging { Paging }
-import ./plan { IfShort }
 import ./preview { Preview }
-import ./recipe { Criteria, Groups, Recipe }
+import ./recipe
 import ./repeats { Drafted, Receipt }
-import ./sample { Extent, JournalCap, Sample, SampleSize }
+import ./sample { Sample }
+import ./sample_requests { Enlargement, NewSample }
 import ./sample_views { SampleView, sample_view }
 import ./split { Portions }
 import ./state { State, database }
@@ -52,51 +52,9 @@ fn list_own(caller: SignedIn<Text>, request: Request, paging: Paging) -> SampleP
   })
 }
 
-data NewSample is Json {
-  title: Line,
-  seed: Label,
-  size: SampleSize,
-  journal_cap: JournalCap,
-  only: Criteria = Criteria {},
-  groups: Groups,
-  edition: Size? = none,
-  if_short: IfShort = :allow,
-}
-
-fn NewSample.recipe(self) -> Recipe {
-  Recipe(@seed, @only, @groups) catch problem {
-    fail match problem {
-      :too_long => error.bad_request(
-        "a recipe may take {recipe.max_json_bytes} bytes as JSON",
-        code: "recipe_too_long",
-      )
-      :same_name(first, second) => error.bad_request(
-        "groups[{first}] and groups[{second}] have the same name",
-        code: "same_name",
-      )
-      :overlap(first, second) => error.bad_request(
-        "an article could be in both groups[{first}] and groups[{second}]",
-        code: "groups_overlap",
-      )
-    }
-  }
-}
-
-fn NewSample.extent(self, state: State) -> Extent {
-  Extent { size: @size, journal_cap: @journal_cap, edition: edition_to_use(state, @edition) }
-}
-
-// The proof of a change only knows the types of what its closure captures, so this carries a claim.
-type Blank { title: Text, recipe: Recipe }
-  claim @recipe.has_separate_groups()
-
-fn Blank.owned_by(self, owner: Str) -> Sample {
-  Sample { owner, first_title: @title, recipe: @recipe }
-}
-
 fn create(caller: SignedIn<Text>, request: Request, new: NewSample) -> Response {
   in_turn(() => {
-    blank = Blank { title: new.title, recipe: new.recipe() }
+    blank = new.blank()
     drafted = database.read(request, state => {
       Drafted(state.articles, blank.owned_by(caller.id), new.extent(state), new.if_short)
     })
@@ -115,27 +73,12 @@ fn create(caller: SignedIn<Text>, request: Request, new: NewSample) -> Response 
 
 fn preview_new(caller: SignedIn<Text>, request: Request, new: NewSample) -> Preview {
   in_turn(() => {
-    sample = Sample { owner: caller.id, first_title: new.title, recipe: new.recipe() }
+    sample = new.blank().owned_by(caller.id)
     database.read(
       request,
       state => Preview(state.articles, sample, new.extent(state), new.if_short),
     )
   })
-}
-
-data Enlargement is Json {
-  size: SampleSize,
-  journal_cap: JournalCap? = none,
-  edition: Size? = none,
-  if_short: IfShort = :allow,
-}
-
-fn Enlargement.extent(self, state: State, sample: Sample) -> Extent {
-  Extent {
-    size: @size,
-    journal_cap: @journal_cap else sample.latest().extent.journal_cap,
-    edition: edition_to_use(state, @edition),
-  }
 }
 
 fn enlarge(caller: SignedIn<Text>, request: Request, id: Str, asked: Enlargement) -> Response {
@@ -223,14 +166,4 @@ fn own_sample(state: State, member: Str, id: Str) -> Sample {
   sample = error.found(state.samples.get(id))
   if sample.owner != member { fail error.forbidden("only its owner can change a sample") }
   sample
-}
-
-fn edition_to_use(state: State, asked: Size?) -> Int {
-  edition: Int = asked else state.edition
-  error.check(
-    edition <= state.edition,
-    "the latest edition is {state.edition}",
-    code: "no_such_edition",
-  )
-  edition
 }

@@ -2,6 +2,7 @@ import tasks
 import server/scenarios { TestClient, anonymous }
 import ./made_up
 import ./plan { Plan }
+import ./sample { Extent }
 import ./scene { admin, article_ids, ask, checksums, sign_up, stock, with_key, with_server }
 
 with scenarios
