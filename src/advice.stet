@@ -1,6 +1,6 @@
 // Finds the sizes and caps at which a sample's next version would be full. Groups compete for their
 // journals' room, so counting articles wouldn't be exact, and each answer comes from trial draws.
-import ./apportion { max_places, place_order, quota_order }
+import ./apportion { Places, max_places, place_order, quota_order }
 import ./draw { Pick }
 import ./fullness { fills, have_separate_files, is_full, would_be_full }
 import ./pool { Pool }
@@ -39,18 +39,12 @@ pub fn Advice.new(sample: Sample, pools: [Pool], asked: Extent) -> Advice {
   }
 
   queues = pools.map(pool => pool.queue)
-  order = place_order(sample.recipe.shares(), max_places)
-  prove every size in 0..=max_places {
-    order[..size] == quota_order(sample.recipe.shares(), size)
-  } by {
-    apportion.a_smaller_size_is_the_start(sample.recipe.shares(), size, max_places)
-  }
-
-  filled = filled_in_a_row(sample.picks, queues, order, asked.journal_cap)
+  trial = Trial(sample, queues, max_places, asked.journal_cap)
+  asked_order = trial.order[..asked.size]
   Advice {
-    largest_full_size: if filled >= sample.least_size() { filled } else { none },
-    limited_by: order.get(filled),
-    cap_needed: lowest_full_cap(sample.picks, queues, order[..asked.size], sample.least_cap()),
+    largest_full_size: trial.largest_full_size(sample),
+    limited_by: trial.order.get(trial.filled),
+    cap_needed: lowest_full_cap(sample.picks, queues, asked_order, sample.least_cap()),
   }
 }
 
@@ -62,15 +56,34 @@ pub fn largest_full_size_within(sample: Sample, pools: [Pool], asked: Extent) ->
       == (result is some(largest) and size <= largest)
   }
 
-  order = place_order(sample.recipe.shares(), asked.size)
-  prove every size in 0..=asked.size {
-    order[..size] == quota_order(sample.recipe.shares(), size)
-  } by {
-    apportion.a_smaller_size_is_the_start(sample.recipe.shares(), size, asked.size)
+  trial = Trial(sample, pools.map(pool => pool.queue), asked.size, asked.journal_cap)
+  trial.largest_full_size(sample)
+}
+
+// One draw, which tells whether each size up to its own would be full. `order` has the group of
+// each place, and `filled` of them come before the first that stays empty.
+data Trial { order: List<Int>, filled: Places }
+
+fn Trial.new(sample: Sample, queues: [List<Pick>], limit: SampleSize, journal_cap: Int) -> Trial {
+  claim result.filled <= result.order.size == limit
+  claim result.order == quota_order(sample.recipe.shares(), limit)
+  claim every size in 0..=limit {
+    order = quota_order(sample.recipe.shares(), size)
+    result.order[..size] == order
+      and is_full(sample.picks, queues, order, journal_cap) == (size <= result.filled)
   }
 
-  filled = filled_in_a_row(sample.picks, pools.map(pool => pool.queue), order, asked.journal_cap)
-  if filled >= sample.least_size() { filled } else { none }
+  order = place_order(sample.recipe.shares(), limit)
+  prove every size in 0..=limit { order[..size] == quota_order(sample.recipe.shares(), size) } by {
+    apportion.a_smaller_size_is_the_start(sample.recipe.shares(), size, limit)
+  }
+
+  filled = filled_in_a_row(sample.picks, queues, order, journal_cap)
+  Trial { order, filled }
+}
+
+fn Trial.largest_full_size(self, sample: Sample) -> SampleSize? {
+  if @filled >= sample.least_size() { @filled } else { none }
 }
 
 // How many places come before the first that stays empty.
