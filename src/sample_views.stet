@@ -1,9 +1,11 @@
 // How a sample is shown.
 import error
+import format { Flat }
 import json { Json }
+import ./draw { Pick }
 import ./manifest
 import ./recipe { Recipe }
-import ./sample { GroupOutcome, Outcome, Sample, Version }
+import ./sample { Extent, GroupOutcome, Outcome, Sample, Version }
 import ./shortage { Shortage }
 import ./split { Split }
 import ./state { Articles, State }
@@ -63,10 +65,8 @@ pub data GroupView { name: Text, places: Int, drawn: Int, shortage: ShortageView
 
 pub data PortionView { name: Text, share: Int, drawn: Int }
 
-pub data VersionView is Json {
-  sample: Text,
-  version: Int,
-  citation: Text,
+// What's shown of a version, whether it's saved or only previewed.
+pub data DrawView {
   size: Int,
   journal_cap: Int,
   edition: Int,
@@ -77,38 +77,61 @@ pub data VersionView is Json {
   portions: List<PortionView>?,
 }
 
-pub fn version_view(articles: Articles, id: Str, sample: Sample, number: Int) -> VersionView {
-  claim succeeds == (1 <= number <= sample.versions.size)
-  claim if succeeds {
-    saved = sample.versions[number - 1]
-    result.drawn == saved.outcome.drawn
-      and result.fingerprint == saved.outcome.fingerprint
-      and result.citation == citation(id, sample, number)
-      and result.gaps == sample.picks[..result.drawn].count(pick => manifest.is_gap(articles, pick))
-  }
+// `picks` and `split` are the whole sample's, and may go on past this version.
+pub fn draw_view(
+  articles: Articles,
+  recipe: Recipe,
+  extent: Extent,
+  outcome: Outcome,
+  picks: [Pick],
+  split: Split?,
+) -> DrawView {
+  claim result.size == extent.size
+    and result.journal_cap == extent.journal_cap
+    and result.edition == extent.edition
+    and result.drawn == outcome.drawn
+    and result.fingerprint == outcome.fingerprint
+    and result.drawn <= picks.size
+    and result.gaps == picks[..outcome.drawn].count(pick => manifest.is_gap(articles, pick))
 
-  // These are what a colleague needs to repeat it.
-  claim if succeeds {
-    asked = sample.versions[number - 1].extent
-    result.size == asked.size
-      and result.journal_cap == asked.journal_cap
-      and result.edition == asked.edition
-  }
-
-  version = error.found(sample.version(number))
-  (extent, outcome) = (version.extent, version.outcome)
-  VersionView {
-    sample: id,
-    version: number,
-    citation: citation(id, sample, number),
+  DrawView {
     size: extent.size,
     journal_cap: extent.journal_cap,
     edition: extent.edition,
     drawn: outcome.drawn,
-    gaps: manifest.count_gaps(articles, sample.picks[..outcome.drawn]),
+    gaps: manifest.count_gaps(articles, picks[..outcome.drawn]),
     fingerprint: outcome.fingerprint,
-    groups: group_views(articles, sample.recipe, outcome, extent.edition),
-    portions: if sample.split is some(split) { portion_views(split, outcome.drawn) } else { none },
+    groups: group_views(articles, recipe, outcome, extent.edition),
+    portions: split.map(it => portion_views(it, outcome.drawn)),
+  }
+}
+
+pub data VersionView is Json { sample: Text, version: Int, citation: Text, draw: Flat<DrawView> }
+
+pub fn version_view(articles: Articles, id: Str, sample: Sample, number: Int) -> VersionView {
+  claim succeeds == (1 <= number <= sample.versions.size)
+  claim if succeeds {
+    (saved, shown) = (sample.versions[number - 1], result.draw.value)
+    shown.drawn == saved.outcome.drawn
+      and shown.fingerprint == saved.outcome.fingerprint
+      and result.citation == citation(id, sample, number)
+      and shown.gaps == sample.picks[..shown.drawn].count(pick => manifest.is_gap(articles, pick))
+  }
+
+  // These are what a colleague needs to repeat it.
+  claim if succeeds {
+    (asked, shown) = (sample.versions[number - 1].extent, result.draw.value)
+    shown.size == asked.size
+      and shown.journal_cap == asked.journal_cap
+      and shown.edition == asked.edition
+  }
+
+  Version { extent, outcome, .. } = error.found(sample.version(number))
+  VersionView {
+    sample: id,
+    version: number,
+    citation: citation(id, sample, number),
+    draw: Flat(draw_view(articles, sample.recipe, extent, outcome, sample.picks, sample.split)),
   }
 }
 
@@ -127,7 +150,7 @@ pub proof fn a_citation_never_changes(id: Str, earlier: Sample, later: Sample, n
   claim citation(id, later, number) == citation(id, earlier, number)
 }
 
-pub fn group_views(
+fn group_views(
   articles: Articles,
   recipe: Recipe,
   outcome: Outcome,
@@ -145,7 +168,7 @@ pub fn group_views(
   })
 }
 
-pub fn portion_views(split: Split, drawn: Size) -> List<PortionView> {
+fn portion_views(split: Split, drawn: Size) -> List<PortionView> {
   List.filled_by(split.portions.size, at => PortionView {
     name: split.portions[at].name,
     share: split.portions[at].share,
