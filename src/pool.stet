@@ -2,9 +2,10 @@
 import sha256
 import ./article { Article }
 import ./draw { Pick }
+import ./lookups { is_superseded }
 import ./matcher { Matcher }
 import ./recipe { Recipe }
-import ./state { Articles, is_superseded }
+import ./state { Articles }
 
 // One group's articles. `queue` has those that can be drawn, in order. The rest had been withdrawn,
 // or else don't meet the recipe's `only`. One whose file a later article has is left out.

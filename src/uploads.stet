@@ -4,7 +4,8 @@ import json { Json }
 import server/attachments
 import server/http { Response }
 import ./article { Article, Description, Extension, Facets, Label, Line, Year, label_key }
-import ./state { Articles, JournalIds, State, find_journal, latest_withdrawn }
+import ./lookups { find_journal, latest_withdrawn }
+import ./state { Articles, JournalIds, State }
 
 pub data NewArticle {
   title: Line,
