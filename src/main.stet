@@ -1,5 +1,5 @@
 // An article store that serves balanced, citable samples of its corpus. NOTES.md lists the rules
-// that must always hold, and `State.rules` in state.stet checks each change against them.
+// that must always hold, and state_rules.stet checks each change against them.
 
 import cores
 import settings

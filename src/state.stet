@@ -1,16 +1,10 @@
-// The stored data, and the rules that every change to it has to pass.
+// The stored data. state_rules.stet has the rules that every change to it has to pass.
 import bytes
 import server/saved_state { Tx }
 import server/store
-import ./access
-import ./article { Article, label_key, loose_key }
-import ./audit
-import ./lookups { find_journal, latest_withdrawn }
+import ./article { Article, loose_key }
 import ./sample { Sample }
-
-const max_samples_per_member = 1_000
-const max_picks_per_member = 2_000_000
-const max_bytes_per_member = 400_000_000
+import ./state_rules
 
 pub data ArticleIndexes { available_file: store.Index<Text>, withdrawn_file: store.Index<Text> }
 
@@ -65,7 +59,7 @@ pub type State {
 
 pub State is store.Tables { changed_titles as "titles" }
 
-spec fn State.is_valid(self) -> Bool {
+pub spec fn State.is_valid(self) -> Bool {
   every id: Text {
     if @samples.row(id) is some(sample) { sample.versions.size > 0 and sample.is_sound() }
   }
@@ -81,152 +75,27 @@ pub State is saved_state.Stored {
 
   fn rules(before: State, after: State, edit tx: Tx) {
     // A new table won't compile until it's listed here.
-    State { edition, articles, journal_ids, samples, changed_titles, admin_password_hash } = after
+    State {
+      edition: _,
+      articles: _,
+      journal_ids: _,
+      samples: _,
+      changed_titles: _,
+      admin_password_hash: _,
+    } = after
 
-    shuts_out_others = admin_password_hash == before.admin_password_hash
-      or access.staff(tx.members).map(member => member.role) == [access.admin_role]
+    state_rules.check_admin(before, after, edit tx)
+    state_rules.check_editions(before, after, edit tx)
+    state_rules.check_journals(before, after, edit tx)
+    state_rules.check_articles(before, after, edit tx)
+    state_rules.check_sample_changes(before, after, edit tx)
+    state_rules.check_sample_contents(before, after, edit tx)
+    state_rules.check_quota(before, after, edit tx)
 
-    tx.guard_rule("a new admin password leaves one admin and no curators", shuts_out_others)
-
-    corpus_is_unchanged = edition == before.edition
-      and articles.all_changes(before.articles, (_, _, _) => false)
-      and journal_ids.all_changes(before.journal_ids, (_, _, _) => false)
-
-    by_curator = corpus_is_unchanged or tx.role >= access.curator_role
-    kept_by_curator = tx.keeps_rule("only curators change the corpus", by_curator)
-    proved require kept_by_curator
-
-    keeps_history = edition >= before.edition
-      and articles.all_changes(before.articles, (id, was, now) => {
-        edition_of_change(id, was, now) is some(changed_in)
-          and before.edition < changed_in <= edition
-      })
-
-    kept_keeps_history =
-      tx.keeps_rule("an earlier edition of the corpus never changes", keeps_history)
-    proved require kept_keeps_history
-
-    same_ids = journal_ids.all_old_rows(before.journal_ids, _ => false)
-    kept_same_ids = tx.keeps_rule("a journal keeps its id", same_ids)
-    proved require kept_same_ids
-
-    // An article has just one journal, so this keeps two journals from sharing an id, and a cap.
-    own_ids = journal_ids.all_changes(before.journal_ids, (journal, _, now) => {
-      id = now else return true
-      articles.get(id) is some(first) and label_key(first.description.journal) == journal
-    })
-
-    kept_own_ids = tx.keeps_rule("a journal's id is that of one of its articles", own_ids)
-    proved require kept_own_ids
-
-    really_new = journal_ids.all_changes(before.journal_ids, (journal, _, _) => {
-      journal_ids.count_by(it => it.loose, loose_key(journal)) == 1
-    })
-
-    kept_really_new =
-      tx.keeps_rule("a new journal isn't another spelling of one that there is", really_new)
-    proved require kept_really_new
-
-    // A draw knows a file by this checksum, and a journal by this id. An article that was added as
-    // withdrawn would have no file to compare.
-    true_descriptions = articles.all_changes(before.articles, (_, was, now) => {
-      article = now else return true
-      :available(file) = article.status else return was is not none
-      article.description.sha256 == file.sha256
-        and find_journal(journal_ids, article.description.journal) == article.description.journal_id
-    })
-
-    kept_true_descriptions =
-      tx.keeps_rule("an article has its file's checksum and its journal's id", true_descriptions)
-    proved require kept_true_descriptions
-
-    // Articles that came back before there was this rule name nothing, and can still be withdrawn.
-    only_corrections = articles.all_changes(before.articles, (_, was, now) => {
-      article = now else return true
-      was is not none
-        or article.description.corrects == latest_withdrawn(articles, article.description.sha256)
-    })
-
-    kept_only_corrections =
-      tx.keeps_rule("a withdrawn file only comes back as a correction", only_corrections)
-    proved require kept_only_corrections
-
-    by_owner = samples.all_old_rows(before.samples, sample => sample.owner == tx.user_id)
-      and samples.all_new_values(before.samples, sample => sample.owner, id => id == tx.user_id)
-      and changed_titles.all_changes(before.changed_titles, (id, _, _) => {
-        samples.get(id) is some(sample) and sample.owner == tx.user_id
-      })
-
-    kept_by_owner = tx.keeps_rule("only its owner changes a sample", by_owner)
-    proved require kept_by_owner
-
-    only_grows = samples.all_changes(before.samples, (_, was, now) => {
-      later = now else return false
-      earlier = was else return true
-      later.contains(earlier)
-    })
-
-    kept_only_grows = tx.keeps_rule("a sample only grows", only_grows)
-    proved require kept_only_grows
-
-    no_repeats = samples.all_changes(before.samples, (_, _, now) => {
-      sample = now else return true
-      Set.of(sample.picks.map(pick => pick.sha256[..])).size == sample.picks.size
-    })
-
-    tx.guard_rule("no file is in a sample twice", no_repeats)
-
-    all_dealt = samples.all_changes(before.samples, (_, _, now) => {
-      sample = now else return true
-      split = sample.split else return true
-      split.dealt.size == sample.picks.size and split.dealt.all(at => 0 <= at < split.portions.size)
-    })
-
-    tx.guard_rule("each pick of a split sample is in one portion", all_dealt)
-
-    true_counts = new_versions_pass(before, after, audit.has_true_counts)
-    tx.guard_rule("a version's counts and fingerprint are those of its picks", true_counts)
-
-    within_cap = new_versions_pass(before, after, audit.keeps_to_caps)
-    tx.guard_rule("no journal is over a version's cap", within_cap)
-
-    within_places = new_versions_pass(before, after, audit.keeps_to_places)
-    tx.guard_rule("each group keeps to its share of the places", within_places)
-
-    within_quota = samples.all_changes(before.samples, (_, _, _) => {
-      samples.count_by(it => it.owner, tx.user_id) <= max_samples_per_member
-        and samples.sum_by(it => it.owner, tx.user_id) <= max_picks_per_member
-        and samples.sum_by(it => it.owner_bytes, tx.user_id) <= max_bytes_per_member
-    })
-
-    tx.guard_rule(
-      "a member keeps within their quota",
-      within_quota,
-      message: "You may keep 1,000 samples, with 2,000,000 articles and 400 MB between them.",
-    )
-
-    // No route can save a sample that isn't sound, so none can break these rules either.
+    // No route can save a sample that isn't sound. With no `proved require` here, those in the
+    // functions above wouldn't be passed on for the routes to prove.
     if not tx.skips_proof {
       proved require if before.is_valid() { after.is_valid() }
-      proved require if before.is_valid() { no_repeats and all_dealt }
-      proved require if before.is_valid() { true_counts and within_cap and within_places }
     }
   }
-}
-
-// `rule` is given each sample that changed, and how many versions it had before.
-inline fn new_versions_pass(before: State, after: State, rule: fn(Sample, Size) -> Bool) -> Bool {
-  after.samples.all_changes(before.samples, (_, was, now) => {
-    sample = now else return true
-    rule(sample, was?.versions.size else 0)
-  })
-}
-
-// An article may be added, and later withdrawn. Returns none for any other change.
-fn edition_of_change(id: Int, was: Article?, now: Article?) -> Int? {
-  article = try now
-  earlier = was else return id
-  :withdrawn(withdrawal) = article.status else return none
-  if earlier.status is :withdrawn(_) or earlier.description != article.description { return none }
-  withdrawal.edition
 }

@@ -8,6 +8,7 @@ import ./plan { Plan }
 import ./recipe { Criteria, Group, Recipe }
 import ./sample { Extent, Version }
 import ./split { Portion, Split }
+import ./state { database }
 
 fn halves(dealt: [Int]) -> Split {
   Split { portions: [Portion { name: "a", share: 1 }, Portion { name: "b", share: 1 }], dealt }
