@@ -294,4 +294,4 @@ Here a sample's articles include its gaps, and a step is one of those in "How a 
 Descriptions and samples are kept in memory, and files on disk. On four cores, 500,000 articles took
 about 400 MB, and drawing the largest sample from them took under 2 seconds and 200 MB more. The
 largest preview took about twice as long as the draw.
-slow/largest_sample.sh makes a run like that, and slow/long_lists.sh times long lists on a large corpus.
+slow/large_corpus.sh makes a run like that, and times long lists too.

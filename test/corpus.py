@@ -3,12 +3,11 @@
 
 It also draws each sample again, with redraw.py. ARTICLES sets the size of the corpus.
 """
-import concurrent.futures
 import os
 import time
 
 import redraw
-from serving import Client, admin_token, start_server
+from serving import Client, admin_token, running_server, upload_in_parallel
 
 ARTICLES = int(os.environ.get("ARTICLES", 3000))
 MAX_FILE = 100 << 20
@@ -26,9 +25,8 @@ def journal_of(n):
     return str(n % 997 if n % 1009 >= 200 else 0).ljust(200, "\N{OPEN BOOK}")
 
 
-def upload_range(token, numbers):
-    client = Client(token)
-    return [upload(client, b"paper %d" % n, f"f{n % FIELDS}", journal_of(n)) for n in numbers]
+def upload_paper(client, n):
+    return upload(client, b"paper %d" % n, f"f{n % FIELDS}", journal_of(n))
 
 
 def check_advice(client, asked, first_empty):
@@ -80,13 +78,10 @@ def check_largest_sample(client, articles):
 
 
 def main():
-    server = start_server()
-    try:
+    with running_server():
         token = admin_token()
         began = time.time()
-        with concurrent.futures.ThreadPoolExecutor(16) as pool:
-            batches = pool.map(lambda first: upload_range(token, range(first, ARTICLES, 16)), range(16))
-            articles = [article for batch in batches for article in batch]
+        articles = upload_in_parallel(token, ARTICLES, upload_paper)
         print(f"{time.time() - began:6.2f} s  {ARTICLES} uploads")
 
         client = Client(token)
@@ -96,18 +91,14 @@ def main():
         largest_file = os.urandom(MAX_FILE)
         name = f"{upload(client, largest_file, 'other', 'other').id}.pdf"
 
-        # Everything is really on the disk.
-        server.kill()
-        server.wait()
-        server = start_server()
+    # That server was killed, so this shows that everything is really on the disk.
+    with running_server() as server:
         client = Client(token)
         assert client.timed("GET", path) == checksums
         assert client.timed("GET", f"/files/{name}") == largest_file
 
         server.terminate()
         assert server.wait(30) == 0, "the server didn't stop cleanly"
-    finally:
-        server.kill()
 
 
 main()

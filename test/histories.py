@@ -10,7 +10,7 @@ import random
 import urllib.parse
 
 import redraw
-from serving import Client, admin_token, start_server
+from serving import Client, admin_token, running_server
 
 HISTORIES = 30
 STEPS = 120
@@ -370,17 +370,13 @@ class History:
 
 
 def main():
-    server = start_server()
-    try:
+    with running_server():
         client, rng = Client(admin_token()), random.Random(int(os.environ.get("SEED", 1)))
         corpus, seen = [], collections.Counter()
         for number in range(HISTORIES):
             History(client, rng, corpus, seen, number).run()
         print(dict(seen))
         assert set(+seen) == CASES, CASES - set(+seen)
-    finally:
-        server.kill()
-        server.wait()
 
 
 main()

@@ -3,21 +3,18 @@
 
 ARTICLES sets the size of the corpus.
 """
-import concurrent.futures
 import os
 import time
 
-from serving import Client, admin_token, start_server
+from serving import Client, admin_token, running_server, upload_in_parallel
 
 ARTICLES = int(os.environ.get("ARTICLES", 20_000))
 REPEATED = ["zz"] * 19_000
 DISTINCT = [f"z{n}" for n in range(10_000)]
 
 
-def upload_range(token, numbers):
-    client = Client(token)
-    for n in numbers:
-        client.upload(b"paper %d" % n, title="T", journal="J", field=f"f{n % 2 * n}", year=2020, language="en", terms="cc0")
+def upload_paper(client, n):
+    client.upload(b"paper %d" % n, title="T", journal="J", field=f"f{n % 2 * n}", year=2020, language="en", terms="cc0")
 
 
 def asking(only={}, criteria=[{}]):
@@ -74,17 +71,12 @@ def check_every_shape(client):
 
 
 def main():
-    server = start_server()
-    try:
+    with running_server():
         token = admin_token()
-        with concurrent.futures.ThreadPoolExecutor(16) as pool:
-            list(pool.map(lambda first: upload_range(token, range(first, ARTICLES, 16)), range(16)))
+        upload_in_parallel(token, ARTICLES, upload_paper)
         client = Client(token)
         check_languages(client)
         check_every_shape(client)
-    finally:
-        server.kill()
-        server.wait()
 
 
 main()

@@ -11,7 +11,7 @@ import os
 import shutil
 import tarfile
 
-from serving import Client, admin_token, log_in, start_server
+from serving import Client, admin_token, log_in, running_server
 
 HERE = os.path.dirname(__file__)
 ASKED = dict(title="T", seed="1", journal_cap=1, groups=[dict(name="all", share=1)])
@@ -65,14 +65,10 @@ def check_wording():
 def check_old_data():
     with tarfile.open(os.path.join(HERE, "old_data.tar.gz")) as archive:
         archive.extractall()
-    server = start_server("a different password")
-    try:
+    with running_server("a different password"):
         check_roles()
         check_journals(Client(log_in("keeper", "a different password")))
         check_wording()
-    finally:
-        server.kill()
-        server.wait()
 
 
 def check_retitled_data():
@@ -80,15 +76,11 @@ def check_retitled_data():
     shutil.rmtree("data")
     os.remove("server.log")
     shutil.copytree(os.path.join(HERE, "retitled_data"), "data")
-    server = start_server()
-    try:
+    with running_server():
         assert Client(admin_token()).send("GET", "/files/1.pdf") == b"paper 1"
         [sample] = Client(log_in("ann", "ann password")).send("GET", "/samples")["samples"]
         assert sample["title"] == "Third"
-    finally:
-        server.terminate()
-        server.wait()
-    assert not has_replaced_admin()
+        assert not has_replaced_admin()
 
 
 check_old_data()

@@ -1,4 +1,6 @@
 """Starts the built server and calls it, for the scripts in this folder."""
+import concurrent.futures
+import contextlib
 import http.client
 import json
 import os
@@ -7,12 +9,18 @@ import time
 import urllib.parse
 
 
-def start_server(password="a long password"):
+@contextlib.contextmanager
+def running_server(password="a long password"):
+    """Kills the server at the end, unless it has already stopped."""
     settings = dict(os.environ, ADMIN_NAME="keeper", ADMIN_PASSWORD=password)
     with open("server.log", "a") as log:
         server = subprocess.Popen([os.environ["PROGRAM"]], env=settings, stdout=subprocess.PIPE, stderr=log)
-    assert server.stdout.readline(), "the server didn't start"
-    return server
+    try:
+        assert server.stdout.readline(), "the server didn't start"
+        yield server
+    finally:
+        server.kill()
+        server.wait()
 
 
 def log_in(name, password):
@@ -21,6 +29,17 @@ def log_in(name, password):
 
 def admin_token():
     return log_in("keeper", "a long password")
+
+
+def upload_in_parallel(token, count, upload):
+    """Calls `upload(client, n)` for each n below `count`, over 16 connections. Returns the results in no set order."""
+
+    def upload_share(first):
+        client = Client(token)
+        return [upload(client, n) for n in range(first, count, 16)]
+
+    with concurrent.futures.ThreadPoolExecutor(16) as pool:
+        return [result for share in pool.map(upload_share, range(16)) for result in share]
 
 
 class Client:
