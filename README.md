@@ -9,7 +9,8 @@ These are the words that the rest of this page uses.
 - The **corpus** is all of the articles. Each upload or withdrawal makes a new **edition** of it, and
   editions are numbered from 1.
 - A sample's **recipe** has a seed, which fixes the order of the draw, and some **groups**, such as
-  biology and history. Each group gets a share of the sample's **places**, and each place is for one article.
+  biology and history. Each group gets a share of the sample's **places**, and each place is for one
+  article.
 - The **cap** is the most articles that a sample may have from one journal.
 - If a group's articles can't fill its places, they stay empty, and a **shortage** explains why. A
   sample with no empty place is **full**.
@@ -109,8 +110,8 @@ no keys, since a file that's already there or was withdrawn gets 409.
 
 ### Limits
 - A file may have 100 MiB.
-- A title is one line of 1 to 1,000 characters. A label, such as a journal or a field, may have 200,
-  and a year may be from 1 to 9999.
+- A title is one line of 1 to 1,000 characters. An article's journal, field, language and terms may each
+  have 200, and its year may be from 1 to 9999.
 - A sample may have 100,000 places, 200 groups and 100 versions, and a split has 2 to 20 portions. A
   share may be up to 1,000,000, and a recipe may take 96 KiB as it's shown.
 - A member may keep 1,000 samples, with 2,000,000 articles between them, in 400 MB of the server's
